@@ -17,6 +17,9 @@ pub type Side = left | right
 
 pub data Head { turn: Angle, seeds: Seed, rotation: Angle = 0 }
 
+// The distance of a seed from the center.
+pub fn radius(seed: Seed) -> F64 { F64(seed).sqrt() }
+
 // The direction of a seed from the center, clockwise from straight up.
 pub fn Head.bearing(self, seed: Seed) -> Angle { (@rotation + seed * @turn) % full_turn }
 
