@@ -1,0 +1,17 @@
+import ./head { golden_angle, most_seeds }
+
+test "no seed of a golden head is squeezed, however large it grows" {
+  expect squeezed_count(Head { turn: golden_angle, seeds: most_seeds }) == 0
+}
+
+test "seeds on the same spoke squeeze each other" {
+  // Only seeds 1 and 5 share a spoke, and they're √5 - 1 apart.
+  expect squeezed_seeds(Head { turn: 90_000, seeds: 5 }) == [true, false, false, false, true]
+}
+
+test "stopping early misses no pair" {
+  head = Head { turn: each(136_700, 137_400, 137_600, 137_800, 222_000), seeds: 150 }
+  seeds = List.filled_by(150, at => at + 1)
+  expect squeezed_seeds(head)
+    == seeds.map(seed => seeds.any(other => other != seed and head.distance(seed, other) < 1500))
+}

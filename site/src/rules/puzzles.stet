@@ -1,0 +1,42 @@
+// The two kinds of question. Only this file can make one, and it can only make a fair one.
+import ./head { Head, degree, golden_angle }
+import ./packing { squeezed_count }
+import ./rings { Ring }
+import ./spirals { Counts }
+
+pub type Puzzle = counting(MarkedHead) | spotting(Lineup)
+
+// A head whose spirals can be clearly counted at a ring.
+pub type MarkedHead {
+  pub readonly head: Head,
+  pub readonly ring: Ring,
+  pub readonly answer: Counts,
+}
+  claim spirals.count(@head, @ring) == @answer
+
+pub fn mark(head: Head, ring: Ring) -> MarkedHead? {
+  claim (result is none) == (spirals.count(head, ring) is none)
+
+  MarkedHead { head, ring, answer: try spirals.count(head, ring) }
+}
+
+// Several heads, of which just one grew at the golden angle.
+pub type Lineup { pub readonly heads: List<Head>, pub readonly answer: Size }
+  claim @answer < @heads.size
+  claim every at in 0..@heads.size { @heads[at].is_golden() == (at == @answer) }
+  claim every at in 0..@heads.size { at == @answer or is_fair_decoy(@heads[at]) }
+
+pub fn line_up(heads: [Head]) -> Lineup? {
+  answer = try heads.find_where(head => head.is_golden())
+  for at, head in heads {
+    if at != answer and not is_fair_decoy(head) { return none }
+  }
+
+  Lineup { heads, answer }
+}
+
+// A decoy is wrong by a degree at most, and it shows: a fifth or more of its seeds are squeezed.
+pub fn is_fair_decoy(head: Head) -> Bool {
+  0 < (head.growth_angle() - golden_angle).abs() <= degree
+    and 5 * squeezed_count(head) >= head.seeds
+}
