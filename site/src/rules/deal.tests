@@ -1,0 +1,45 @@
+import ./ruler { check_by_ruler }
+import ./spirals { Counts }
+
+// This covers every head and ring that any field can ask about, apart from its tumbling.
+test "each level has enough fair puzzles, and a ruler agrees with every count" {
+  match level(each(1..=10)) {
+    :counting(turns, inner, outer) => for turn in turns { check_rings(turn, inner, outer) }
+    :spotting(heads, seeds, least, most) => {
+      expect near_misses(least, most).count(turn => puzzles.is_fair_decoy(Head { turn, seeds }))
+        >= 2 * heads
+    }
+  }
+}
+
+fn check_rings(turn: Angle, inner: Ring, outer: Ring) {
+  var clear_rings = 0
+  for ring in inner..=outer {
+    marked = puzzles.mark(head_around(ring, turn), ring) else continue
+    check_by_ruler(marked.head, ring, marked.answer)
+    clear_rings += 1
+  }
+
+  expect clear_rings > 0
+}
+
+test "six rounds of counting come before four of spotting" {
+  field = each(1, 2, 777, last_field)
+  sizes = List.filled_by(rounds, at => match puzzle(field, at + 1) {
+    :counting(_) => 1
+    :spotting(dealt) => dealt.heads.size
+  })
+
+  expect sizes == [1, 1, 1, 1, 1, 1, 3, 3, 4, 4]
+}
+
+test "the answers differ from field to field" {
+  var counts = Set<Counts>(), places = Set<Size>()
+  for field in 1..=20 {
+    if puzzle(field, 1) is :counting(marked) { _ = counts.add(marked.answer) }
+    if puzzle(field, 7) is :spotting(dealt) { _ = places.add(dealt.answer) }
+  }
+
+  expect counts.has(Counts { left: 8, right: 13 }) and counts.has(Counts { left: 13, right: 8 })
+  expect places.size == 3
+}
