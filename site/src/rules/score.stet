@@ -1,0 +1,48 @@
+// What an answer is worth.
+import ./head { Seed }
+import ./puzzles { Lineup, MarkedHead }
+import ./spirals { Counts }
+
+pub const round_points = 100
+pub const second_look_cost = 10
+const exact_points = 50
+const near_points = 45
+
+pub type Points = Int where 0 <= it <= round_points
+
+pub type Outcome =
+  | counted(marked: MarkedHead, guess: Counts, looked_twice: Bool)
+  | spotted(lineup: Lineup, choice: Size)
+
+// The points for one direction, which fall to nothing when the guess is off by half.
+pub fn estimate_points(guess: Seed, actual: Seed) -> Points {
+  claim result <= 50
+  claim (result == 50) == (guess == actual)
+  claim if 2 * (guess - actual).abs() >= actual { result == 0 }
+
+  miss = (guess - actual).abs()
+  if miss == 0 { return exact_points }
+  near_points * max(actual - 2 * miss, 0) / actual
+}
+
+pub proof fn closer_never_scores_less(closer: Seed, farther: Seed, actual: Seed) {
+  require (closer - actual).abs() <= (farther - actual).abs()
+  claim estimate_points(closer, actual) >= estimate_points(farther, actual)
+}
+
+pub fn Outcome.points(self) -> Points {
+  claim (result == 100) == match self {
+    :counted(marked, guess, looked_twice) => guess == marked.answer and not looked_twice
+    :spotted(lineup, choice) => choice < lineup.heads.size and lineup.heads[choice].is_golden()
+  }
+
+  match self {
+    :counted(marked, guess, looked_twice) => {
+      left = estimate_points(guess.left, marked.answer.left)
+      right = estimate_points(guess.right, marked.answer.right)
+      cost = if looked_twice { second_look_cost } else { 0 }
+      max(left + right - cost, 0)
+    }
+    :spotted(lineup, choice) => if choice == lineup.answer { round_points } else { 0 }
+  }
+}
