@@ -29,11 +29,16 @@ pub fn count(head: Head, ring: Ring) -> Counts? {
   spec band = rings.seeds_on(ring)
   spec reading = read_seed(head, band.0)
   spec all_agree = every seed in band.0..=band.1 { read_seed(head, seed) == reading }
-  claim result == if rings.fits(ring, head.seeds) and all_agree { reading } else { none }
+  spec all_cross = reading is some(found) and max(found.left, found.right) <= band.1
+  claim result
+    == if rings.fits(ring, head.seeds) and all_agree and all_cross { reading } else { none }
 
   if not rings.fits(ring, head.seeds) { return none }
   (first, last) = rings.seeds_on(ring)
   counts = try read_seed(head, first)
+
+  // An arm only crosses the ring if it has a seed of its own inside.
+  if max(counts.left, counts.right) > last { return none }
   for seed in first..=last {
     if read_seed(head, seed) != counts { return none }
   }

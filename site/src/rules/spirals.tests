@@ -29,6 +29,10 @@ test "a ring at the rim or beyond it has no count" {
   expect count(Head { ..golden, seeds: 169 }, 110) is not none
 }
 
+test "a ring round twelve seeds can't be crossed by thirteen arms" {
+  expect count(Head { turn: 139_270, seeds: 31 }, 35) is none
+}
+
 test "whatever is counted agrees with a ruler" {
   var counted = 0
   for turn in 30_000..330_000 by 1777 {
