@@ -24,6 +24,11 @@ body {
   background: radial-gradient(ellipse at 32% 45%, #22402f, transparent 70%) var(--background);
 }
 
+.page { max-width: 84rem; margin: auto; padding: 0 1.5rem 1.5rem; background: none }
+
+.masthead { display: flex; gap: 0.5rem 1rem; align-items: center; justify-content: space-between; min-height: 4.5rem }
+.masthead h1 { margin: 0; color: var(--gold); font-size: 1.4rem }
+
 /* A flower on one side, and the words and controls for it on the other. */
 .scene {
   display: grid;
@@ -33,6 +38,17 @@ body {
   justify-content: center;
 }
 
+.panel { display: grid; gap: 1.1rem; align-content: center }
+.panel :is(h2, p) { margin: 0 }
+.panel h2 { font: 700 2rem / 1.1 var(--font-heading); text-wrap: balance }
+.panel .headline { font-size: clamp(1.8rem, 4vw, 2.8rem) }
+.panel p { color: var(--muted-foreground) }
+
 @media (max-width: 50rem) {
+  .page { padding-inline: 1rem }
+  .masthead { min-height: 3.5rem }
+  .masthead h1 { font-size: 1.05rem }
+  .panel { gap: 0.8rem }
+  .panel h2 { font-size: 1.5rem }
   .scene { grid-template-columns: minmax(0, 32rem) }
 }

@@ -1,18 +1,15 @@
 import site
-import ./drawing/flower { Flower, Paints, Seeds }
-import ./drawing/seed_shapes
-import ./rules/head { Head, golden_angle }
+import ./drawing/flower { Paints }
+import ./screens/welcome { Welcome }
 
 const config = site.Config { base: "./" }
 
 view Page() {
-  head = Head { turn: golden_angle, seeds: 300 }
-
-  <Paints/>
-  <main class="scene">
-    <Flower head={head} label="A sunflower">
-      <Seeds head={head} outlines={seed_shapes.outlines(head)}/>
-    </Flower>
-    <h1>"Spirals in the Sunflower"</h1>
-  </main>
+  <div class="page dark">
+    <Paints/>
+    <header class="masthead">
+      <h1>"Spirals in the Sunflower"</h1>
+    </header>
+    <main><Welcome/></main>
+  </div>
 }

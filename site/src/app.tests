@@ -1,6 +1,18 @@
-import test_tabs { css, open_tab }
+import test_tabs { css, open_blank_tab, open_tab, wait }
 
-test "the page draws every seed of a sunflower" with test_tabs {
+with test_tabs
+
+test "the first screen counts out an example" {
   tab = open_tab("/")
-  expect (tab.attribute(css(".glints"), "d") else "").bytes.count(byte => byte == 'M') == 300
+  expect tab.texts(css(".count")) == ["1", "0"]
+  wait(20s)
+  expect tab.texts(css(".count")) == ["34", "21"]
+  expect (tab.count(css(".left .arm")), tab.count(css(".right .arm"))) == (34, 21)
+}
+
+test "the example holds still for someone who asks for less motion" {
+  tab = open_blank_tab()
+  tab.set_reduced_motion(true)
+  tab.visit("/")
+  expect tab.texts(css(".count")) == ["34", "21"]
 }

@@ -7,7 +7,7 @@ import ./points { Point, path_through, place, polar, unit }
 // corners, so it's cut that much smaller.
 const rounding = 0.42
 const largest_radius = 1.06
-const half_gap = 0.06
+const half_gap = 0.085
 
 const corners = 10
 

@@ -1,0 +1,45 @@
+// The first screen, where a flower shows the player what to look for.
+import ../drawing/flower { Flower, Seeds }
+import ../drawing/lighting { Lighting }
+import ../drawing/overlays { Spirals }
+import ../drawing/seed_shapes
+import ../rules/head { Head, golden_angle }
+import ../rules/puzzles
+import ./tally { Tally }
+
+const example =
+  puzzles.mark(Head { turn: golden_angle, seeds: 280 }, 113) else panic("the ring is clear")
+
+pub view Welcome() {
+  var lit = lighting.complete(example.answer, :left)
+  live outlines = seed_shapes.outlines(example.head)
+
+  task demonstrate {
+    if Window.matches_media("(prefers-reduced-motion: reduce)") { return }
+    for (step, hold) in lighting.steps(example.answer) {
+      @lit = step
+      await sleep(hold * 2)
+    }
+
+    @lit.focus = none
+  }
+
+  <div class="scene">
+    <Flower head={example.head} label="A sunflower whose spirals color themselves in">
+      <Seeds head={example.head} outlines={@outlines}/>
+      <Spirals marked={example} outlines={@outlines} lit={@lit}/>
+    </Flower>
+    <div class="panel">
+      <h2 class="headline">"How many spirals can you catch at a glance?"</h2>
+      <p>
+        "Follow a row of seeds out from the center, and it curves left or right. "
+        "You get a few seconds to judge how many of each cross the white ring."
+      </p>
+      <Tally lit={@lit}>
+        view note(side) {
+          if side == :left { "counterclockwise" } else { "clockwise" }
+        }
+      </Tally>
+    </div>
+  </div>
+}
