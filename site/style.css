@@ -44,6 +44,12 @@ body {
 .panel .headline { font-size: clamp(1.8rem, 4vw, 2.8rem) }
 .panel p { color: var(--muted-foreground) }
 
+.buttons { display: flex; flex-wrap: wrap; gap: 0.6rem }
+.buttons > button { flex: 1 1 auto }
+.panel > button, .buttons > button { min-height: 2.9rem; font-size: 1rem }
+button.primary { border-color: transparent; background: var(--gold); color: #241602; font-weight: 700 }
+button.primary:hover { background: #ffd35c }
+
 @media (max-width: 50rem) {
   .page { padding-inline: 1rem }
   .masthead { min-height: 3.5rem }

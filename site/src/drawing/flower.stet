@@ -24,6 +24,11 @@ pub view Paints() {
         <stop offset="0.25" stop-color="#8f4a08"/>
         <stop offset="1" stop-color="#f0a818"/>
       </linearGradient>
+      <linearGradient id="bract" x1="0" y1="1" x2="0.3" y2="0">
+        <stop offset="0" stop-color="#14291b"/>
+        <stop offset="0.7" stop-color="#24482a"/>
+        <stop offset="1" stop-color="#467436"/>
+      </linearGradient>
     </defs>
   </svg>
 }

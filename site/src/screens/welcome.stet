@@ -1,8 +1,11 @@
 // The first screen, where a flower shows the player what to look for.
+import router
 import ../drawing/flower { Flower, Seeds }
 import ../drawing/lighting { Lighting }
 import ../drawing/overlays { Spirals }
 import ../drawing/seed_shapes
+import ../play
+import ../rules/deal { Field }
 import ../rules/head { Head, golden_angle }
 import ../rules/puzzles
 import ./tally { Tally }
@@ -10,8 +13,12 @@ import ./tally { Tally }
 const example =
   puzzles.mark(Head { turn: golden_angle, seeds: 280 }, 113) else panic("the ring is clear")
 
+fn linked_field() -> Field? { Field.of(try router.query("field")?.to_int()) }
+
 pub view Welcome() {
   var lit = lighting.complete(example.answer, :left)
+  var is_unhurried = not play.is_timed
+  live invitation = linked_field()
   live outlines = seed_shapes.outlines(example.head)
 
   task demonstrate {
@@ -40,6 +47,12 @@ pub view Welcome() {
           if side == :left { "counterclockwise" } else { "clockwise" }
         }
       </Tally>
+      <p>
+        "Six flowers to count, and then four lineups in which only one grew at the golden angle."
+      </p>
+      <button class="primary" on.click={play.start(@invitation, not @is_unhurried)}>"Play"</button>
+      <label><input type="checkbox" role="switch" checked={edit @is_unhurried}/>"No timer"</label>
+      if @invitation is some(field) { <p>"This link deals the flowers of field {field}."</p> }
     </div>
   </div>
 }

@@ -1,0 +1,82 @@
+// The game that's being played, and the clocks that pace it.
+import ./drawing/lighting { Lighting }
+import ./rules/deal { Field, last_field }
+import ./rules/game { Game }
+import ./rules/head { Side }
+import ./rules/spirals { Counts }
+
+pub const lowest_guess = 2
+pub const highest_guess = 80
+pub const glimpse_time = 6s
+
+const first_guess = Counts { left: 10, right: 10 }
+const tick = 100ms
+
+// A flower can't be closed sooner than this, so that a double press doesn't waste a glimpse.
+const shortest_glimpse = 500ms
+
+pub var current: Game? = none
+pub var is_timed = true
+pub var guess = first_guess
+pub var looked_for = 0s
+pub var lit = Lighting {}
+
+pub fn start(field: Field?, timed: Bool) {
+  @current = Game(field else (1 + Random.below(last_field)))
+  @is_timed = timed
+  @guess = first_guess
+}
+
+pub fn open_flower() {
+  if edit @current is some(playing) { playing.open_flower() }
+  @looked_for = 0s
+}
+
+pub fn close_flower() {
+  if @looked_for < shortest_glimpse { return }
+  if edit @current is some(playing) { playing.close_flower() }
+}
+
+// The open flower runs this, so a glimpse is only used up while it can be seen.
+pub fn time_glimpse() {
+  while @looked_for < glimpse_time {
+    await sleep(tick)
+    if Window.is_visible() { @looked_for += tick }
+  }
+
+  if @is_timed { close_flower() }
+}
+
+pub fn set_guess(side: Side, arms: Int) {
+  allowed = arms.clamp(lowest_guess, highest_guess)
+  match side {
+    :left => @guess.left = allowed
+    :right => @guess.right = allowed
+  }
+}
+
+pub fn submit_guess() {
+  if edit @current is some(playing) { playing.estimate(@guess) }
+  if @current?.outcome() is some(:counted(marked, _, _)) { color_in(marked.answer) }
+}
+
+pub action color_in(answer: Counts) {
+  restart if running
+
+  for (step, hold) in lighting.steps(answer) {
+    @lit = step
+    await sleep(hold)
+  }
+
+  @lit.focus = none
+}
+
+pub fn show_arms(answer: Counts, focus: Side?) {
+  color_in.stop()
+  @lit = lighting.complete(answer, focus)
+}
+
+pub fn advance() {
+  if edit @current is some(playing) { playing.advance() }
+  @guess = first_guess
+}

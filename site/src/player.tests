@@ -1,0 +1,36 @@
+// Steps that the page tests share.
+import test_tabs { BrowserTab, open_tab, wait }
+
+// Starts field 7.
+pub fn start_game() -> BrowserTab {
+  tab = open_tab("/?field=7")
+  tab.click("Play")
+  tab
+}
+
+pub fn glimpse(tab: BrowserTab) {
+  tab.click("Open the flower")
+  wait(1s)
+  tab.click("I’ve seen enough")
+}
+
+pub fn estimate(tab: BrowserTab, left: Int, right: Int) {
+  tab.type("Arms curving left", "{left}")
+  tab.type("Arms curving right", "{right}")
+  tab.click("Count the arms")
+}
+
+// Whether every step of a drawn path goes clockwise on the screen, where y runs down, or none if
+// they differ. The path has to run outward.
+pub fn runs_clockwise(tab: BrowserTab, target: Str) -> Bool? {
+  path = tab.attribute(target, "d") else panic("it's a path")
+  numbers = path[1..].replace(",", " ").split(' ').list().filter_map(word => word.to_int())
+  var turns = Set<Bool>()
+  for at in 0..numbers.size - 2 by 2 {
+    (x, y, next_x, next_y) = (numbers[at], numbers[at + 1], numbers[at + 2], numbers[at + 3])
+    expect next_x * next_x + next_y * next_y > x * x + y * y
+    _ = turns.add(x * next_y - y * next_x > 0)
+  }
+
+  if turns.size == 1 { turns.has(true) } else { none }
+}

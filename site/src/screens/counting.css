@@ -1,0 +1,12 @@
+.tint-left { --tint: var(--left) }
+.tint-right { --tint: var(--right) }
+
+.guess { color: var(--tint); font: 700 1.9rem / 1 var(--font-heading); font-variant-numeric: lining-nums }
+
+progress { width: 100%; height: 0.75rem }
+progress::-webkit-progress-value { transition: inline-size 0.1s linear }
+
+/* The heading stays put from one phase to the next. */
+@media (min-width: 50.01rem) {
+  .panel.steady { align-content: start; min-height: 33rem }
+}

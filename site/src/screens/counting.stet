@@ -1,0 +1,102 @@
+// A round in which the player glimpses a head, and estimates its arms.
+import ../drawing/bud { Bud, Sketch }
+import ../drawing/flower { Flower, Seeds }
+import ../drawing/overlays { MarkedRing, Spirals }
+import ../drawing/seed_shapes
+import ../play
+import ../rules/game { Game, Phase }
+import ../rules/head { Side }
+import ../rules/puzzles { MarkedHead }
+import ../rules/score { second_look_cost }
+import ./dial { Dial }
+import ./tally { Direction, Tally }
+
+table flower_label(phase: Phase) -> Str {
+  :waiting               => "A closed sunflower"
+  :glimpsing             => "An open sunflower with a marked ring"
+  :answering             => "A closed sunflower with a sketch of your estimate"
+  :revealed or :finished => "The sunflower with its arms colored in"
+}
+
+pub view Counting(playing: Game, marked: MarkedHead) {
+  live outlines = seed_shapes.outlines(marked.head)
+
+  <div class="scene">
+    <Flower head={marked.head} label={flower_label(playing.phase)}>
+      <Bud is_shut={playing.phase is :waiting | :answering}>
+        <Seeds head={marked.head} outlines={@outlines}/>
+      </Bud>
+      if playing.phase == :answering {
+        <Sketch head={marked.head} ring={marked.ring} guess={play.guess}/>
+      }
+      if playing.phase == :revealed {
+        <Spirals marked={marked} outlines={@outlines} lit={play.lit}/>
+      } else {
+        <MarkedRing head={marked.head} ring={marked.ring}/>
+      }
+    </Flower>
+    <div class="panel steady">
+      match playing.phase {
+        :waiting => <Waiting/>
+        :glimpsing => <Glimpsing/>
+        :answering => <Answering can_look_again={playing.can_look_again()}/>
+        :revealed | :finished => <Tally lit={play.lit}>
+          view note(side) { "You said {play.guess.toward(side)}" }
+        </Tally>
+      }
+    </div>
+  </div>
+}
+
+view Waiting() {
+  <h2>"Keep your eye on the ring"</h2>
+  <p>
+    "Judge how many arms cross it each way. "
+    if play.is_timed {
+      "The flower stays open for {play.glimpse_time.ms() / 1000} seconds."
+    } else {
+      "The flower stays open until you close it."
+    }
+  </p>
+  <button class="primary" autofocus on.click={play.open_flower()}>"Open the flower"</button>
+}
+
+view Glimpsing() {
+  task keep_time { await play.time_glimpse() }
+
+  <h2>"Look!"</h2>
+  <p>"Try counting a quarter of the ring, and multiplying by four. Then look the other way."</p>
+  if play.is_timed {
+    <progress
+      aria-label="Time left"
+      max={play.glimpse_time.ms()}
+      value={(play.glimpse_time - play.looked_for).ms()}
+    ></progress>
+  }
+  <button autofocus on.click={play.close_flower()}>"I’ve seen enough"</button>
+}
+
+view Answering(can_look_again: Bool) {
+  <h2>"How many arms?"</h2>
+  <p>"Slide until the sketch looks like what you saw."</p>
+  for side in Side.all {
+    <Dial
+      label="Arms curving {side.name}"
+      number={play.guess.toward(side)}
+      low={play.lowest_guess}
+      high={play.highest_guess}
+      has_focus={side == :left}
+      class={if side == :left { "tint-left" } else { "tint-right" }}
+      on.set={play.set_guess(side, value)}
+    >
+      <Direction side={side}/>
+      <strong class="guess">"{play.guess.toward(side)}"</strong>
+    </Dial>
+  }
+  <div class="buttons">
+    <button class="primary" on.click={play.submit_guess()}>"Count the arms"</button>
+    <button disabled={not can_look_again} on.click={play.open_flower()}>
+      "Look again (−{second_look_cost})"
+    </button>
+  </div>
+}

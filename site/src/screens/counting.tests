@@ -1,0 +1,81 @@
+import test_tabs { css, open_tab, wait }
+import ../player { estimate, glimpse, runs_clockwise, start_game }
+
+with test_tabs
+
+test "the seeds show for six seconds, and not before or after" {
+  tab = start_game()
+  expect not tab.is_visible(css(".seeds"))
+  tab.click("Open the flower")
+  wait(5900ms)
+  expect tab.is_visible(css(".seeds"))
+  wait(600ms)
+  expect not tab.is_visible(css(".seeds")) and tab.is_focused("Arms curving left")
+}
+
+test "with no timer, the flower waits to be closed" {
+  tab = open_tab("/")
+  tab.click("No timer")
+  tab.click("Play")
+  tab.click("Open the flower")
+  wait(5m)
+  tab.click("I’ve seen enough")
+  expect tab.is_visible("How many arms?")
+}
+
+test "neither a double press nor a hidden window wastes the glimpse" {
+  tab = start_game()
+  tab.press("enter")
+  tab.press("enter")
+  tab.hide()
+  wait(20s)
+  tab.show()
+  wait(4s)
+  expect tab.is_visible("Look!")
+}
+
+test "the sketch has the guessed number of arms, curving the way that they're named" {
+  tab = start_game()
+  glimpse(tab)
+  tab.type("Arms curving left", "17")
+  tab.click("Arms curving right: decrease")
+  expect tab.texts(css(".guess")) == ["17", "9"]
+  expect (tab.count(css(".sketch.left path")), tab.count(css(".sketch.right path"))) == (17, 9)
+  expect runs_clockwise(tab, css(".sketch.left path:first-child")) == false
+  expect runs_clockwise(tab, css(".sketch.right path:first-child")) == true
+}
+
+test "the buttons stop at the ends of a slider" {
+  tab = start_game()
+  glimpse(tab)
+  tab.type("Arms curving left", "2")
+  tab.click("Arms curving left: decrease")
+  tab.type("Arms curving right", "80")
+  tab.click("Arms curving right: increase")
+  expect tab.texts(css(".guess")) == ["2", "80"]
+}
+
+test "a second look is a full one, keeps the guess, and is the last" {
+  tab = start_game()
+  glimpse(tab)
+  tab.type("Arms curving left", "17")
+  tab.click("Look again (−10)")
+  wait(5900ms)
+  expect tab.is_visible("Look!")
+  wait(200ms)
+  expect tab.texts(css(".guess")) == ["17", "10"] and tab.is_disabled("Look again (−10)")
+}
+
+test "the arms color in one by one, and the tally keeps up" {
+  tab = start_game()
+  glimpse(tab)
+  estimate(tab, 9, 12)
+  wait(500ms)
+  expect tab.texts(css(".arm-number")) == ["1", "2", "3"]
+  expect tab.texts(css(".count")) == ["3", "0"] and tab.count(css(".arm")) == 3
+  wait(10s)
+  expect tab.texts(css(".count")) == ["8", "13"]
+  expect (tab.count(css(".left .arm")), tab.count(css(".right .arm"))) == (8, 13)
+  expect runs_clockwise(tab, css(".left .arm:first-child .arm-line")) == false
+  expect runs_clockwise(tab, css(".right .arm:first-child .arm-line")) == true
+}
