@@ -43,6 +43,7 @@ body {
 .panel h2 { font: 700 2rem / 1.1 var(--font-heading); text-wrap: balance }
 .panel .headline { font-size: clamp(1.8rem, 4vw, 2.8rem) }
 .panel p { color: var(--muted-foreground) }
+.panel .points strong { color: var(--gold); font-size: 1.25rem }
 
 .buttons { display: flex; flex-wrap: wrap; gap: 0.6rem }
 .buttons > button { flex: 1 1 auto }

@@ -20,6 +20,12 @@ pub fn estimate(tab: BrowserTab, left: Int, right: Int) {
   tab.click("Count the arms")
 }
 
+pub fn count_flower(tab: BrowserTab, left: Int, right: Int) {
+  glimpse(tab)
+  estimate(tab, left, right)
+  tab.click("Skip")
+}
+
 // Whether every step of a drawn path goes clockwise on the screen, where y runs down, or none if
 // they differ. The path has to run outward.
 pub fn runs_clockwise(tab: BrowserTab, target: Str) -> Bool? {

@@ -9,7 +9,8 @@ import ../rules/head { Side }
 import ../rules/puzzles { MarkedHead }
 import ../rules/score { second_look_cost }
 import ./dial { Dial }
-import ./tally { Direction, Tally }
+import ./tally { Direction }
+import ./verdict { Verdict }
 
 table flower_label(phase: Phase) -> Str {
   :waiting               => "A closed sunflower"
@@ -40,9 +41,17 @@ pub view Counting(playing: Game, marked: MarkedHead) {
         :waiting => <Waiting/>
         :glimpsing => <Glimpsing/>
         :answering => <Answering can_look_again={playing.can_look_again()}/>
-        :revealed | :finished => <Tally lit={play.lit}>
-          view note(side) { "You said {play.guess.toward(side)}" }
-        </Tally>
+        :revealed | :finished => {
+          outcome = playing.outcome() else return
+          if outcome is :counted(_, guess, looked_twice) {
+            <Verdict
+              marked={marked}
+              guess={guess}
+              looked_twice={looked_twice}
+              points={outcome.points()}
+            />
+          }
+        }
       }
     </div>
   </div>

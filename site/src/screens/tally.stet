@@ -22,3 +22,11 @@ pub view Tally(lit: Lighting, note: view(Side)) {
     }
   </dl>
 }
+
+pub view ArmChooser(focus: Side?, on.choose: Side?) {
+  <div class="segmented" role="group" aria-label="Arms to show">
+    <button aria-pressed={focus == :left} on.click={on.choose(:left)}>"Left arms"</button>
+    <button aria-pressed={focus is none} on.click={on.choose(none)}>"Both"</button>
+    <button aria-pressed={focus == :right} on.click={on.choose(:right)}>"Right arms"</button>
+  </div>
+}

@@ -1,0 +1,67 @@
+// What the player is told after estimating.
+import ../play
+import ../rules/head { Head, Side, degrees }
+import ../rules/puzzles { MarkedHead }
+import ../rules/score { estimate_points, second_look_cost }
+import ../rules/spirals { Counts }
+import ./tally { ArmChooser, Tally }
+
+pub view Verdict(marked: MarkedHead, guess: Counts, looked_twice: Bool, points: Int) {
+  live is_counting = play.color_in.running
+
+  <h2 aria-live="polite">
+    if @is_counting { "Counting…" } else { {headline(guess, marked.answer)} }
+  </h2>
+  <Tally lit={play.lit}>
+    view note(side) {
+      "You said {guess.toward(side)}"
+      if not @is_counting {
+        " · +{estimate_points(guess.toward(side), marked.answer.toward(side))}"
+      }
+    }
+  </Tally>
+  if @is_counting {
+    <button autofocus on.click={play.show_arms(marked.answer, none)}>"Skip"</button>
+  } else {
+    <ArmChooser focus={play.lit.focus} on.choose={play.show_arms(marked.answer, value)}/>
+    <p class="points">
+      <strong>{points.with_noun("point", "points")}</strong>
+      if looked_twice { ", after {second_look_cost} off for a second look" }
+    </p>
+    <p class="lesson">{lesson(marked)}</p>
+    <button class="primary" autofocus on.click={play.advance()}>"Next round"</button>
+  }
+}
+
+fn headline(guess: Counts, answer: Counts) -> Text {
+  if guess == answer { return "Exactly right!" }
+  if guess == answer.swapped() { return "Right numbers, wrong way round" }
+  match estimate_points(guess.left, answer.left) + estimate_points(guess.right, answer.right) {
+    75..=100 => "A sharp eye"
+    45..=74 => "In the neighborhood"
+    else => "That one fooled you"
+  }
+}
+
+fn lesson(marked: MarkedHead) -> Text {
+  terms = series(marked.answer).map(term => "{term}").join(", ")
+  if marked.head.is_golden() {
+    "This one grew at the golden angle, so its counts are Fibonacci numbers: {terms}…"
+  } else {
+    angle = degrees(marked.head.growth_angle()).to_fixed(1)
+    "This oddity grew at {angle}°. Its counts are from another series in which each is the sum of the last two: {terms}…"
+  }
+}
+
+// The rising series of sums that has both counts in it, and one term more.
+fn series(counts: Counts) -> List<Int> {
+  var terms: List<Int> = [
+    min(counts.left, counts.right),
+    max(counts.left, counts.right),
+    counts.left + counts.right,
+  ]
+  while 0 < terms[1] - terms[0] < terms[0] { terms.insert(0, terms[1] - terms[0]) }
+  terms
+}
+
+expect series(Counts { left: 29, right: 18 }) == [1, 3, 4, 7, 11, 18, 29, 47]

@@ -1,0 +1,54 @@
+import test_tabs { css, wait }
+import ../player { count_flower, estimate, glimpse, start_game }
+
+with test_tabs
+
+test "each estimate is scored, and gets a fitting word" {
+  (left, right, words, left_points, right_points) = each(
+    (8, 13, "Exactly right!", 50, 50),
+    (8, 14, "A sharp eye", 50, 38),
+    (9, 11, "In the neighborhood", 33, 31),
+    (13, 8, "Right numbers, wrong way round", 0, 10),
+    (40, 40, "That one fooled you", 0, 0),
+  )
+  tab = start_game()
+  count_flower(tab, left, right)
+  expect tab.texts(css("h2")) == [words]
+  expect tab.texts(css(".note"))
+    == ["You said {left} · +{left_points}", "You said {right} · +{right_points}"]
+  expect tab.texts(css(".points")) == ["{left_points + right_points} points"]
+}
+
+test "the cost of a second look is explained" {
+  tab = start_game()
+  glimpse(tab)
+  tab.click("Look again (−10)")
+  wait(7s)
+  estimate(tab, 8, 13)
+  wait(10s)
+  expect tab.texts(css(".points")) == ["90 points, after 10 off for a second look"]
+}
+
+test "skipping stops the count, and then either family can be studied" {
+  tab = start_game()
+  count_flower(tab, 8, 13)
+  for (choice, left, right) in [("Right arms", 0, 13), ("Left arms", 8, 0), ("Both", 8, 13)] {
+    tab.click(choice)
+    wait(1s)
+    expect (tab.count(css(".left .arm")), tab.count(css(".right .arm"))) == (left, right)
+  }
+}
+
+test "the lesson gives the angle and the series of the flower at hand" {
+  tab = start_game()
+  count_flower(tab, 8, 13)
+  expect tab.has_text(css(".lesson"), "Fibonacci numbers: 1, 2, 3, 5, 8, 13, 21…")
+  for _ in 2..=3 {
+    tab.click("Next round")
+    count_flower(tab, 8, 13)
+  }
+
+  expect tab.texts(css(".count")) == ["19", "12"]
+  expect tab.has_text(css(".lesson"), "151.1°")
+    and tab.has_text(css(".lesson"), ": 2, 5, 7, 12, 19, 31…")
+}
