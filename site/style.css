@@ -8,10 +8,13 @@
   --background: #101d1a;
   --foreground: #f7f0dd;
   --muted-foreground: #b1bdae;
+  --secondary: #2a3d34;
+  --muted: #24362e;
+  --accent: #344a3f;
   --gold: #fbbf24;
   --left: #62d0f5;
   --right: #ff8fb3;
-  --squeezed: #ff7a5c;
+  --squeezed: #e8553d;
   --line: #ffffff22;
   --wash: #ffffff0b;
   --radius: 12px;

@@ -2,7 +2,9 @@ import site
 import ./drawing/flower { Paints }
 import ./play
 import ./screens/counting { Counting }
+import ./screens/spotting { Spotting }
 import ./screens/welcome { Welcome }
+import ./rules/game { Game }
 
 const config = site.Config { base: "./" }
 
@@ -12,15 +14,15 @@ view Page() {
     <header class="masthead">
       <h1>"Spirals in the Sunflower"</h1>
     </header>
-    <main><GameScreen/></main>
+    <main>
+      if play.current is some(playing) { <GameScreen playing={playing}/> } else { <Welcome/> }
+    </main>
   </div>
 }
 
-view GameScreen() {
-  match play.current {
-    none => <Welcome/>
-    some(playing) => if playing.puzzle is :counting(marked) {
-      <Counting key={playing.round} playing={playing} marked={marked}/>
-    }
+view GameScreen(playing: Game) {
+  match playing.puzzle {
+    :counting(marked) => <Counting key={playing.round} playing={playing} marked={marked}/>
+    :spotting(lineup) => <Spotting key={playing.round} playing={playing} lineup={lineup}/>
   }
 }

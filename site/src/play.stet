@@ -76,6 +76,10 @@ pub fn show_arms(answer: Counts, focus: Side?) {
   @lit = lighting.complete(answer, focus)
 }
 
+pub fn choose(choice: Size) {
+  if edit @current is some(playing) { playing.choose(choice) }
+}
+
 pub fn advance() {
   if edit @current is some(playing) { playing.advance() }
   @guess = first_guess

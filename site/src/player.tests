@@ -1,5 +1,5 @@
 // Steps that the page tests share.
-import test_tabs { BrowserTab, open_tab, wait }
+import test_tabs { BrowserTab, css, open_tab, wait }
 
 // Starts field 7.
 pub fn start_game() -> BrowserTab {
@@ -24,6 +24,21 @@ pub fn count_flower(tab: BrowserTab, left: Int, right: Int) {
   glimpse(tab)
   estimate(tab, left, right)
   tab.click("Skip")
+}
+
+// Gives the right answer for each of field 7's flowers.
+pub fn count_all_flowers(tab: BrowserTab) {
+  for (left, right) in [(21, 13), (19, 11), (34, 21), (19, 31), (49, 30), (55, 34)] {
+    count_flower(tab, left, right)
+    expect tab.texts(css(".count")) == ["{left}", "{right}"]
+    tab.click("Next round")
+  }
+}
+
+// The number of separate shapes in a drawn path.
+pub fn shapes_in(tab: BrowserTab, target: Str) -> Int {
+  path = tab.attribute(target, "d") else panic("it's a path")
+  path.bytes.count(byte => byte == 'M')
 }
 
 // Whether every step of a drawn path goes clockwise on the screen, where y runs down, or none if

@@ -6,8 +6,9 @@ import ../rules/rings { Ring }
 import ./points { Point, place }
 
 // An arm ends where its seeds are this many thousandths of a unit apart, and no longer read as a
-// row.
-const longest_step = 3000
+// row. That comes sooner toward the center, where the arms close in on each other.
+const longest_inner_step = 2600
+const longest_outer_step = 3200
 
 // The seeds are in order from the center outward.
 pub data Arm { seeds: List<Seed>, crossing: Point }
@@ -27,8 +28,11 @@ pub fn toward(marked: MarkedHead, side: Side) -> List<Arm> {
 fn follow(head: Head, ring: Ring, gap: Seed, outside: Seed) -> Arm {
   inside = outside - gap
   var first = inside, last = outside
-  while first > gap and head.distance(first - gap, first) <= longest_step { first -= gap }
-  while last + gap <= head.seeds and head.distance(last, last + gap) <= longest_step { last += gap }
+  while first > gap and head.distance(first - gap, first) <= longest_inner_step { first -= gap }
+  while last + gap <= head.seeds and head.distance(last, last + gap) <= longest_outer_step {
+    last += gap
+  }
+
   Arm {
     seeds: List.filled_by((last - first) / gap + 1, at => first + at * gap),
     crossing: crossing(head, ring, inside, outside),

@@ -5,7 +5,7 @@
 .shut .lining { opacity: 1 }
 .shut .bract { transform: none }
 
-.sketch { fill: none; stroke-width: 13 }
+.sketch { fill: none; stroke-width: 10 }
 .sketch.left { stroke: var(--left) }
 .sketch.right { stroke: var(--right) }
 

@@ -46,8 +46,9 @@ fn twist(guess: Counts, side: Side) -> F64 {
   }
 }
 
-// A short piece of a logarithmic spiral, which crosses the ring at a bearing.
+// A piece of a logarithmic spiral, which crosses the ring at a bearing and ends near the rim.
 fn stroke(radius: F64, bearing: F64, slope: F64) -> Text {
-  growths = [-0.3, -0.2, -0.1, 0.0, 0.1, 0.2, 0.28]
+  (start, end) = (-0.45, (0.94 * disk_radius / radius).ln())
+  growths = List.filled_by(17, at => start + (end - start) * F64(at) / 16.0)
   path_through(growths.map(growth => polar(radius * growth.exp(), bearing + slope * growth)))
 }

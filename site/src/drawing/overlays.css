@@ -3,6 +3,8 @@
 
 .shade { fill: #1d1208; opacity: 0.3 }
 
+.squeezed { fill: var(--squeezed); stroke: var(--squeezed) }
+
 .left { --arm: var(--left); --deep: #2a8fd8 }
 .right { --arm: var(--right); --deep: #e04b86 }
 
@@ -17,7 +19,7 @@
 .arm-number text { fill: white; font-weight: 700; text-anchor: middle }
 
 @media (prefers-reduced-motion: no-preference) {
-  .arm-seeds, .arm-number, .shade { animation: fade-in 0.3s }
+  .arm-seeds, .arm-number, .shade, .squeezed { animation: fade-in 0.3s }
   .arm-line { animation: trace 0.45s ease-out }
 }
 

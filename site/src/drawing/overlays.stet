@@ -1,5 +1,6 @@
 // What's drawn over a flower's seeds.
 import ../rules/head { Head, Side }
+import ../rules/packing
 import ../rules/puzzles { MarkedHead }
 import ../rules/rings { Ring }
 import ./arms { Arm }
@@ -25,6 +26,13 @@ pub view Spirals(marked: MarkedHead, outlines: List<Text>, lit: Lighting) {
       shown={lit.toward(side)}
       is_filled={lit.focus == side}
     />
+  }
+}
+
+// One arm of each family, to show a beginner what to look for.
+pub view SampleArms(marked: MarkedHead) {
+  for side in Side.all {
+    <Family marked={marked} outlines={[]} side={side} shown={1} is_filled={false}/>
   }
 }
 
@@ -62,4 +70,21 @@ view ArmNumber(arm: Arm, number: Size, size: F64) {
     <circle r={size}/>
     <text font-size={1.2 * size} dy="0.35em">"{number}"</text>
   </g>
+}
+
+pub view SqueezedSeeds(head: Head, outlines: List<Text>) {
+  <path
+    class="squeezed"
+    d={squeezed_outlines(head, outlines)}
+    stroke-width={seed_shapes.stroke_width(head)}
+  />
+}
+
+fn squeezed_outlines(head: Head, outlines: [Text]) -> Text {
+  var path = ""
+  for at, is_squeezed in packing.squeezed_seeds(head) {
+    if is_squeezed { path.add(outlines[at]) }
+  }
+
+  path
 }

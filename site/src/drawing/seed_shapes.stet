@@ -9,7 +9,7 @@ const rounding = 0.42
 const largest_radius = 1.06
 const half_gap = 0.085
 
-const corners = 10
+const corners = 14
 
 pub fn stroke_width(head: Head) -> F64 { 2.0 * rounding * unit(head) }
 

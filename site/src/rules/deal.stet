@@ -12,7 +12,8 @@ pub type Round = Int where 1 <= it <= rounds
 
 // These angles make tidy spirals too, but their counts aren't Fibonacci numbers. Without them, a
 // player could recite the answers without looking.
-const oddities: List<Angle> = [77_955, 99_502, 106_447, 132_178, 151_136]
+const oddities: List<Angle> = [narrow_oddity, 99_502, 106_447, 132_178, 151_136]
+const narrow_oddity = 77_955
 
 // In a spotting round, the decoys miss the golden angle by `least_error` to `most_error`.
 type Level =
@@ -20,12 +21,12 @@ type Level =
   | spotting(heads: Size, seeds: Seed, least_error: Angle, most_error: Angle)
 
 table level(round: Round) -> Level {
-  1  => :counting([golden_angle], 40, 50)
-  2  => :counting([golden_angle], 60, 80)
-  3  => :counting(oddities, 45, 70)
-  4  => :counting(oddities + [golden_angle], 70, 115)
-  5  => :counting(oddities + [golden_angle], 115, 160)
-  6  => :counting(oddities + [golden_angle], 155, 195)
+  1  => :counting([golden_angle], 60, 80)
+  2  => :counting(oddities, 55, 80)
+  3  => :counting([golden_angle], 100, 125)
+  4  => :counting(oddities, 85, 125)
+  5  => :counting(oddities.filter(turn => turn != narrow_oddity), 135, 170)
+  6  => :counting([golden_angle, narrow_oddity], 155, 195)
   7  => :spotting(3, 200, 550, 1000)
   8  => :spotting(3, 280, 250, 550)
   9  => :spotting(4, 360, 120, 250)
@@ -55,7 +56,7 @@ fn marked_head(edit rng: Rng, turn: Angle, inner: Ring, outer: Ring) -> MarkedHe
 
 // A head that's large enough to show how the arms carry on past the ring.
 fn head_around(ring: Ring, turn: Angle) -> Head {
-  rim = ring * 6 / 5 + 28
+  rim = ring * 11 / 10 + 45
   Head { turn, seeds: rim * rim / 100 }
 }
 

@@ -33,6 +33,19 @@ test "six rounds of counting come before four of spotting" {
   expect sizes == [1, 1, 1, 1, 1, 1, 3, 3, 4, 4]
 }
 
+test "no field asks for the same counts twice" {
+  field = each(1..=12)
+  var pairs = Set<(Int, Int)>()
+  for round in 1..=6 {
+    if puzzle(field, round) is :counting(marked) {
+      (left, right) = (marked.answer.left, marked.answer.right)
+      _ = pairs.add((min(left, right), max(left, right)))
+    }
+  }
+
+  expect pairs.size == 6
+}
+
 test "the answers differ from field to field" {
   var counts = Set<Counts>(), places = Set<Size>()
   for field in 1..=20 {
@@ -40,6 +53,6 @@ test "the answers differ from field to field" {
     if puzzle(field, 7) is :spotting(dealt) { _ = places.add(dealt.answer) }
   }
 
-  expect counts.has(Counts { left: 8, right: 13 }) and counts.has(Counts { left: 13, right: 8 })
+  expect counts.has(Counts { left: 21, right: 13 }) and counts.has(Counts { left: 13, right: 21 })
   expect places.size == 3
 }

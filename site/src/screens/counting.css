@@ -3,7 +3,7 @@
 
 .guess { color: var(--tint); font: 700 1.9rem / 1 var(--font-heading); font-variant-numeric: lining-nums }
 
-progress { width: 100%; height: 0.75rem }
+progress { width: 100% }
 progress::-webkit-progress-value { transition: inline-size 0.1s linear }
 
 /* The heading stays put from one phase to the next. */

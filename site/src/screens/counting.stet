@@ -1,7 +1,7 @@
 // A round in which the player glimpses a head, and estimates its arms.
 import ../drawing/bud { Bud, Sketch }
 import ../drawing/flower { Flower, Seeds }
-import ../drawing/overlays { MarkedRing, Spirals }
+import ../drawing/overlays { MarkedRing, SampleArms, Spirals }
 import ../drawing/seed_shapes
 import ../play
 import ../rules/game { Game, Phase }
@@ -12,6 +12,8 @@ import ./dial { Dial }
 import ./tally { Direction }
 import ./verdict { Verdict }
 
+const rounds_with_samples = 2
+
 table flower_label(phase: Phase) -> Str {
   :waiting               => "A closed sunflower"
   :glimpsing             => "An open sunflower with a marked ring"
@@ -21,11 +23,13 @@ table flower_label(phase: Phase) -> Str {
 
 pub view Counting(playing: Game, marked: MarkedHead) {
   live outlines = seed_shapes.outlines(marked.head)
+  has_samples = playing.round <= rounds_with_samples
 
   <div class="scene">
     <Flower head={marked.head} label={flower_label(playing.phase)}>
       <Bud is_shut={playing.phase is :waiting | :answering}>
         <Seeds head={marked.head} outlines={@outlines}/>
+        if has_samples and playing.phase == :glimpsing { <SampleArms marked={marked}/> }
       </Bud>
       if playing.phase == :answering {
         <Sketch head={marked.head} ring={marked.ring} guess={play.guess}/>
@@ -38,7 +42,7 @@ pub view Counting(playing: Game, marked: MarkedHead) {
     </Flower>
     <div class="panel steady">
       match playing.phase {
-        :waiting => <Waiting/>
+        :waiting => <Waiting has_samples={has_samples}/>
         :glimpsing => <Glimpsing/>
         :answering => <Answering can_look_again={playing.can_look_again()}/>
         :revealed | :finished => {
@@ -57,7 +61,7 @@ pub view Counting(playing: Game, marked: MarkedHead) {
   </div>
 }
 
-view Waiting() {
+view Waiting(has_samples: Bool) {
   <h2>"Keep your eye on the ring"</h2>
   <p>
     "Judge how many arms cross it each way. "
@@ -67,6 +71,10 @@ view Waiting() {
       "The flower stays open until you close it."
     }
   </p>
+  <p>
+    if has_samples { "One arm of each kind is traced, to get you started. " }
+    "Try counting a quarter of the ring, and multiplying by four."
+  </p>
   <button class="primary" autofocus on.click={play.open_flower()}>"Open the flower"</button>
 }
 
@@ -74,7 +82,10 @@ view Glimpsing() {
   task keep_time { await play.time_glimpse() }
 
   <h2>"Look!"</h2>
-  <p>"Try counting a quarter of the ring, and multiplying by four. Then look the other way."</p>
+  <p>"Follow the rows outward, as they cross the ring."</p>
+  <div class="row">
+    for side in Side.all { <Direction side={side}/> }
+  </div>
   if play.is_timed {
     <progress
       aria-label="Time left"

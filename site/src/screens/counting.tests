@@ -34,6 +34,19 @@ test "neither a double press nor a hidden window wastes the glimpse" {
   expect tab.is_visible("Look!")
 }
 
+test "only the first two flowers have a sample of each arm traced" {
+  tab = start_game()
+  for samples in [2, 2, 0] {
+    tab.click("Open the flower")
+    expect tab.count(css(".arm")) == samples
+    wait(7s)
+    expect tab.texts(css(".guess")) == ["10", "10"]
+    estimate(tab, 20, 20)
+    tab.click("Skip")
+    tab.click("Next round")
+  }
+}
+
 test "the sketch has the guessed number of arms, curving the way that they're named" {
   tab = start_game()
   glimpse(tab)
@@ -70,12 +83,12 @@ test "the arms color in one by one, and the tally keeps up" {
   tab = start_game()
   glimpse(tab)
   estimate(tab, 9, 12)
-  wait(500ms)
+  wait(300ms)
   expect tab.texts(css(".arm-number")) == ["1", "2", "3"]
   expect tab.texts(css(".count")) == ["3", "0"] and tab.count(css(".arm")) == 3
   wait(10s)
-  expect tab.texts(css(".count")) == ["8", "13"]
-  expect (tab.count(css(".left .arm")), tab.count(css(".right .arm"))) == (8, 13)
+  expect tab.texts(css(".count")) == ["21", "13"]
+  expect (tab.count(css(".left .arm")), tab.count(css(".right .arm"))) == (21, 13)
   expect runs_clockwise(tab, css(".left .arm:first-child .arm-line")) == false
   expect runs_clockwise(tab, css(".right .arm:first-child .arm-line")) == true
 }

@@ -5,10 +5,10 @@ with test_tabs
 
 test "each estimate is scored, and gets a fitting word" {
   (left, right, words, left_points, right_points) = each(
-    (8, 13, "Exactly right!", 50, 50),
-    (8, 14, "A sharp eye", 50, 38),
-    (9, 11, "In the neighborhood", 33, 31),
-    (13, 8, "Right numbers, wrong way round", 0, 10),
+    (21, 13, "Exactly right!", 50, 50),
+    (21, 14, "A sharp eye", 50, 38),
+    (18, 11, "In the neighborhood", 32, 31),
+    (13, 21, "Right numbers, wrong way round", 10, 0),
     (40, 40, "That one fooled you", 0, 0),
   )
   tab = start_game()
@@ -24,15 +24,15 @@ test "the cost of a second look is explained" {
   glimpse(tab)
   tab.click("Look again (−10)")
   wait(7s)
-  estimate(tab, 8, 13)
+  estimate(tab, 21, 13)
   wait(10s)
   expect tab.texts(css(".points")) == ["90 points, after 10 off for a second look"]
 }
 
 test "skipping stops the count, and then either family can be studied" {
   tab = start_game()
-  count_flower(tab, 8, 13)
-  for (choice, left, right) in [("Right arms", 0, 13), ("Left arms", 8, 0), ("Both", 8, 13)] {
+  count_flower(tab, 21, 13)
+  for (choice, left, right) in [("Right arms", 0, 13), ("Left arms", 21, 0), ("Both", 21, 13)] {
     tab.click(choice)
     wait(1s)
     expect (tab.count(css(".left .arm")), tab.count(css(".right .arm"))) == (left, right)
@@ -41,14 +41,11 @@ test "skipping stops the count, and then either family can be studied" {
 
 test "the lesson gives the angle and the series of the flower at hand" {
   tab = start_game()
-  count_flower(tab, 8, 13)
-  expect tab.has_text(css(".lesson"), "Fibonacci numbers: 1, 2, 3, 5, 8, 13, 21…")
-  for _ in 2..=3 {
-    tab.click("Next round")
-    count_flower(tab, 8, 13)
-  }
-
-  expect tab.texts(css(".count")) == ["19", "12"]
-  expect tab.has_text(css(".lesson"), "151.1°")
-    and tab.has_text(css(".lesson"), ": 2, 5, 7, 12, 19, 31…")
+  count_flower(tab, 21, 13)
+  expect tab.has_text(css(".lesson"), "Fibonacci numbers: 1, 2, 3, 5, 8, 13, 21, 34…")
+  tab.click("Next round")
+  count_flower(tab, 21, 13)
+  expect tab.texts(css(".count")) == ["19", "11"]
+  expect tab.has_text(css(".lesson"), "132.2°")
+    and tab.has_text(css(".lesson"), ": 3, 8, 11, 19, 30…")
 }

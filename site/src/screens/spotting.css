@@ -1,0 +1,30 @@
+.spotting { display: grid; gap: 1rem; justify-items: center; padding-top: 0.5rem; text-align: center }
+.panel { max-width: 38rem }
+.panel:first-child { align-content: start; gap: 0.6rem; min-height: 6rem }
+h2 { outline: none }
+.panel.onward { grid-template-columns: auto 12rem; gap: 1.5rem; align-items: center }
+
+.lineup { display: flex; flex-wrap: wrap; justify-content: center; width: 100% }
+
+.suspect {
+  width: min(100% / var(--heads), max(12rem, 100dvh - 23rem));
+  padding: 0.25rem 0.25rem 0.6rem;
+  border: 2px solid transparent;
+  border-radius: 1.25rem;
+}
+.suspect.chosen { border-color: var(--squeezed) }
+.suspect.golden { background: #fbbf2418 }
+.suspect.golden.chosen { border-color: var(--gold) }
+
+.suspect button { display: block; width: 100%; padding: 0; border-radius: 50%; background: none; opacity: 1; transition: scale 0.2s }
+.suspect button:enabled:hover { scale: 1.04 }
+
+.suspect p { margin: 0 }
+.name { font-weight: 700 }
+.angle { font: 700 1.4rem / 1.3 var(--font-heading); font-variant-numeric: lining-nums }
+.golden .angle { color: var(--gold) }
+.crowding { color: var(--muted-foreground); font-size: 0.875rem }
+
+@media (max-width: 50rem) {
+  .suspect { width: 50% }
+}

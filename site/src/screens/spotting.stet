@@ -1,0 +1,94 @@
+// A round in which the player picks out the head that grew at the golden angle.
+import ../drawing/flower { Flower, Seeds }
+import ../drawing/overlays { SqueezedSeeds }
+import ../drawing/seed_shapes
+import ../play
+import ../rules/deal { rounds }
+import ../rules/game { Game }
+import ../rules/head { Head, degrees, golden_angle }
+import ../rules/packing
+import ../rules/puzzles { Lineup }
+
+const letters: List<Text> = ["A", "B", "C", "D"]
+
+pub view Spotting(playing: Game, lineup: Lineup) {
+  choice: Size? = if playing.outcome() is some(:spotted(_, chosen)) { chosen } else { none }
+
+  <div class="spotting">
+    <div class="panel">
+      if choice is some(chosen) {
+        <Explanation chosen={lineup.heads[chosen]}/>
+      } else {
+        <Question/>
+      }
+    </div>
+    <div class="lineup" style.--heads="{lineup.heads.size}">
+      for at, head in lineup.heads key at {
+        <Suspect
+          head={head}
+          letter={letters[at]}
+          is_revealed={choice is not none}
+          is_chosen={choice == at}
+          on.choose={play.choose(at)}
+        />
+      }
+    </div>
+    if playing.outcome() is some(outcome) {
+      <div class="panel onward">
+        <p class="points"><strong>"{outcome.points()} points"</strong></p>
+        <button class="primary" autofocus on.click={play.advance()}>
+          if playing.round == rounds { "See your garden" } else { "Next round" }
+        </button>
+      </div>
+    }
+  </div>
+}
+
+view Question() {
+  <h2 tabindex="-1" autofocus>"Which one grew at the golden angle?"</h2>
+  <p>
+    "A turn of about 137.5° packs the seeds evenly from center to rim. A slightly wrong one crowds them into rows, with gaps between."
+  </p>
+}
+
+view Explanation(chosen: Head) {
+  error = degrees((chosen.growth_angle() - golden_angle).abs())
+
+  <h2 role="alert">
+    if chosen.is_golden() {
+      "That’s the golden one!"
+    } else {
+      "That one was {error.to_fixed(2)}° off"
+    }
+  </h2>
+  <p>"The red seeds are squeezed against a neighbor. At the golden angle, none ever is."</p>
+}
+
+view Suspect(head: Head, letter: Str, is_revealed: Bool, is_chosen: Bool, on.choose) {
+  live outlines = seed_shapes.outlines(head)
+
+  <div class="suspect" class.golden={is_revealed and head.is_golden()} class.chosen={is_chosen}>
+    // The second click of a double click on "Next round" mustn't choose the flower that appears
+    // under it.
+    <button
+      class="plain"
+      aria-label="Flower {letter}"
+      disabled={is_revealed}
+      on.click={if event.click_count < 2 { on.choose() }}
+    >
+      <Flower head={head} label="A sunflower">
+        <Seeds head={head} outlines={@outlines}/>
+        if is_revealed { <SqueezedSeeds head={head} outlines={@outlines}/> }
+      </Flower>
+    </button>
+    <p class="name">
+      {letter} if is_chosen { " · your pick" }
+    </p>
+    if is_revealed {
+      <p class="angle">
+        "{degrees(head.growth_angle()).to_fixed(2)}°" if head.is_golden() { " golden" }
+      </p>
+      <p class="crowding">"{packing.squeezed_count(head)} of {head.seeds} squeezed"</p>
+    }
+  </div>
+}
