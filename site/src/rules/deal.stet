@@ -1,6 +1,7 @@
 // Deals the ten rounds of a field. The same field always has the same flowers.
 import random { Rng }
 import ./head { Angle, Head, Seed, full_turn, golden_angle }
+import ./packing
 import ./puzzles { Lineup, MarkedHead, Puzzle }
 import ./rings { Ring }
 
@@ -15,10 +16,14 @@ pub type Round = Int where 1 <= it <= rounds
 const oddities: List<Angle> = [narrow_oddity, 99_502, 106_447, 132_178, 151_136]
 const narrow_oddity = 77_955
 
-// In a spotting round, the decoys miss the golden angle by `least_error` to `most_error`.
+// These run from a degree below the golden angle to a degree above it.
+const near_misses: List<Angle> = List.filled_by(101, at => golden_angle + 20 * (at - 50))
+
+// A decoy is graded by its tightest squeeze, in thousandths of a unit. That says how wrong it
+// looks, which the size of its error doesn't.
 type Level =
   | counting(turns: List<Angle>, inner: Ring, outer: Ring)
-  | spotting(heads: Size, seeds: Seed, least_error: Angle, most_error: Angle)
+  | spotting(heads: Size, seeds: Seed, tightest: u16, loosest: u16)
 
 table level(round: Round) -> Level {
   1  => :counting([golden_angle], 60, 80)
@@ -27,10 +32,10 @@ table level(round: Round) -> Level {
   4  => :counting(oddities, 85, 125)
   5  => :counting(oddities.filter(turn => turn != narrow_oddity), 135, 170)
   6  => :counting([golden_angle, narrow_oddity], 155, 195)
-  7  => :spotting(3, 200, 550, 1000)
-  8  => :spotting(3, 280, 250, 550)
-  9  => :spotting(4, 360, 120, 250)
-  10 => :spotting(4, 480, 50, 120)
+  7  => :spotting(3, 240, 800, 1100)
+  8  => :spotting(3, 280, 1100, 1250)
+  9  => :spotting(4, 300, 1200, 1350)
+  10 => :spotting(4, 320, 1330, 1450)
 }
 
 pub fn puzzle(field: Field, round: Round) -> Puzzle {
@@ -38,8 +43,8 @@ pub fn puzzle(field: Field, round: Round) -> Puzzle {
   match level(round) {
     :counting(turns, inner, outer) =>
       :counting(marked_head(edit rng, turns[rng.below(turns.size)], inner, outer))
-    :spotting(heads, seeds, least, most) =>
-      :spotting(lineup(edit rng, heads, seeds, near_misses(least, most)))
+    :spotting(heads, seeds, tightest, loosest) =>
+      :spotting(lineup(edit rng, heads, seeds, tightest, loosest))
   }
 }
 
@@ -60,27 +65,21 @@ fn head_around(ring: Ring, turn: Angle) -> Head {
   Head { turn, seeds: rim * rim / 100 }
 }
 
-fn lineup(edit rng: Rng, size: Size, seeds: Seed, wrong_turns: [Angle]) -> Lineup {
+fn lineup(edit rng: Rng, size: Size, seeds: Seed, tightest: u16, loosest: u16) -> Lineup {
   var heads: List<Head> = [tumbled(edit rng, Head { turn: golden_angle, seeds })]
-  for turn in rng.sample(wrong_turns, wrong_turns.size) {
+  for turn in rng.sample(near_misses, near_misses.size) {
     if heads.size == size { break }
     decoy = tumbled(edit rng, Head { turn, seeds })
-    if puzzles.is_fair_decoy(decoy) { heads.push(decoy) }
+    if suits(decoy, tightest, loosest) { heads.push(decoy) }
   }
 
   rng.shuffle(edit heads)
   puzzles.line_up(heads) else panic("one head is golden, and the others are fair decoys")
 }
 
-// Angles on both sides of the golden one, a hundredth of a degree apart.
-fn near_misses(least_error: Angle, most_error: Angle) -> List<Angle> {
-  var turns = List<Angle>()
-  for error in least_error..=most_error by 10 {
-    turns.push(golden_angle - error)
-    turns.push(golden_angle + error)
-  }
-
-  turns
+fn suits(decoy: Head, tightest: u16, loosest: u16) -> Bool {
+  squeeze = packing.tightest_squeeze(decoy) else return false
+  tightest <= squeeze < loosest and puzzles.is_fair_decoy(decoy)
 }
 
 // Rotates a head at random, and mirrors it half the time.

@@ -5,9 +5,8 @@ import ./spirals { Counts }
 test "each level has enough fair puzzles, and a ruler agrees with every count" {
   match level(each(1..=10)) {
     :counting(turns, inner, outer) => for turn in turns { check_rings(turn, inner, outer) }
-    :spotting(heads, seeds, least, most) => {
-      expect near_misses(least, most).count(turn => puzzles.is_fair_decoy(Head { turn, seeds }))
-        >= 2 * heads
+    :spotting(heads, seeds, tightest, loosest) => {
+      expect near_misses.count(turn => suits(Head { turn, seeds }, tightest, loosest)) >= 2 * heads
     }
   }
 }

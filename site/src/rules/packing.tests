@@ -7,6 +7,7 @@ test "no seed of a golden head is squeezed, however large it grows" {
 test "seeds on the same spoke squeeze each other" {
   // Only seeds 1 and 5 share a spoke, and they're √5 - 1 apart.
   expect squeezed_seeds(Head { turn: 90_000, seeds: 5 }) == [true, false, false, false, true]
+  expect tightest_squeeze(Head { turn: 90_000, seeds: 9 }) == 764  // This is 3 - √5.
 }
 
 test "stopping early misses no pair" {

@@ -1,4 +1,4 @@
-.spotting { display: grid; gap: 1rem; justify-items: center; padding-top: 0.5rem; text-align: center }
+.spotting { display: grid; gap: 1rem; justify-items: center; padding-top: max(0.5rem, 50dvh - 24rem); text-align: center }
 .panel { max-width: 38rem }
 .panel:first-child { align-content: start; gap: 0.6rem; min-height: 6rem }
 h2 { outline: none }

@@ -7,9 +7,9 @@ test "a lineup gives nothing away until a head is picked" {
   tab = start_game()
   count_all_flowers(tab)
   expect tab.count(css(".golden, .angle, .squeezed")) == 0
-  tab.click("Flower A")
+  tab.click("Flower C")
   expect tab.texts(css("h2, .points")) == ["That’s the golden one!", "100 points"]
-  expect tab.texts(css(".angle")) == ["137.51° golden", "138.45°", "138.50°"]
+  expect tab.texts(css(".angle")) == ["136.51°", "136.55°", "137.51° golden"]
   expect tab.is_disabled("Flower B")
 }
 
@@ -17,14 +17,14 @@ test "a lineup gives nothing away until a head is picked" {
 test "a wrong pick shows how far off it was, and which seeds are squeezed" {
   tab = start_game()
   count_all_flowers(tab)
-  tab.click("Flower A")
+  tab.click("Flower C")
   tab.click("Next round")
   tab.click("Flower B")
-  expect tab.texts(css("h2, .points")) == ["That one was 0.27° off", "0 points"]
+  expect tab.texts(css("h2, .points")) == ["That one was 0.20° off", "0 points"]
   expect tab.texts(css(".name")) == ["A", "B · your pick", "C"]
-  expect tab.texts(css(".golden .name")) == ["C"]
+  expect tab.texts(css(".golden .name")) == ["A"]
   expect tab.texts(css(".crowding"))
-    == ["129 of 280 squeezed", "240 of 280 squeezed", "0 of 280 squeezed"]
+    == ["0 of 280 squeezed", "184 of 280 squeezed", "184 of 280 squeezed"]
   expect shapes_in(tab, css(".chosen .glints")) == 280
-  expect shapes_in(tab, css(".chosen .squeezed")) == 240
+  expect shapes_in(tab, css(".chosen .squeezed")) == 184
 }
