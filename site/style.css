@@ -29,7 +29,7 @@ body {
 
 .page { max-width: 84rem; margin: auto; padding: 0 1.5rem 1.5rem; background: none }
 
-.masthead { display: flex; gap: 0.5rem 1rem; align-items: center; justify-content: space-between; min-height: 4.5rem }
+.masthead { display: flex; flex-wrap: wrap; padding-block: 0.5rem; gap: 0.5rem 1rem; align-items: center; justify-content: space-between; min-height: 4.5rem }
 .masthead h1 { margin: 0; color: var(--gold); font-size: 1.4rem }
 
 /* A flower on one side, and the words and controls for it on the other. */

@@ -1,4 +1,5 @@
 // The game that's being played, and the clocks that pace it.
+import storage
 import ./drawing/lighting { Lighting }
 import ./rules/deal { Field, last_field }
 import ./rules/game { Game }
@@ -21,9 +22,13 @@ pub var guess = first_guess
 pub var looked_for = 0s
 pub var lit = Lighting {}
 
-pub fn start(field: Field?, timed: Bool) {
+live record = storage.slot("best-score", 0)
+pub live best_score = @record.value
+
+pub fn set_timed(timed: Bool) { @is_timed = timed }
+
+pub fn start(field: Field?) {
   @current = Game(field else (1 + Random.below(last_field)))
-  @is_timed = timed
   @guess = first_guess
 }
 
@@ -83,4 +88,8 @@ pub fn choose(choice: Size) {
 pub fn advance() {
   if edit @current is some(playing) { playing.advance() }
   @guess = first_guess
+  if @is_timed and @current is some(played) and played.phase == :finished {
+    score = played.score()
+    @record.change(best => best = max(best, score))
+  }
 }

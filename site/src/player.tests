@@ -35,6 +35,14 @@ pub fn count_all_flowers(tab: BrowserTab) {
   }
 }
 
+// The golden heads of field 7 are C, A, A and D.
+pub fn pick_flowers(tab: BrowserTab, letters: [Str]) {
+  for at, letter in letters {
+    tab.click("Flower {letter}")
+    tab.click(if at == 3 { "See your garden" } else { "Next round" })
+  }
+}
+
 // The number of separate shapes in a drawn path.
 pub fn shapes_in(tab: BrowserTab, target: Str) -> Int {
   path = tab.attribute(target, "d") else panic("it's a path")

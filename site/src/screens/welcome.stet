@@ -9,6 +9,7 @@ import ../rules/deal { Field }
 import ../rules/head { Head, golden_angle }
 import ../rules/puzzles
 import ./tally { Tally }
+import ./timer_switch { TimerSwitch }
 
 const example =
   puzzles.mark(Head { turn: golden_angle, seeds: 280 }, 113) else panic("the ring is clear")
@@ -17,7 +18,6 @@ fn linked_field() -> Field? { Field.of(try router.query("field")?.to_int()) }
 
 pub view Welcome() {
   var lit = lighting.complete(example.answer, :left)
-  var is_unhurried = not play.is_timed
   live invitation = linked_field()
   live outlines = seed_shapes.outlines(example.head)
 
@@ -50,8 +50,8 @@ pub view Welcome() {
       <p>
         "Six flowers to count, and then four lineups in which only one grew at the golden angle."
       </p>
-      <button class="primary" on.click={play.start(@invitation, not @is_unhurried)}>"Play"</button>
-      <label><input type="checkbox" role="switch" checked={edit @is_unhurried}/>"No timer"</label>
+      <button class="primary" on.click={play.start(@invitation)}>"Play"</button>
+      <TimerSwitch/>
       if @invitation is some(field) { <p>"This link deals the flowers of field {field}."</p> }
     </div>
   </div>

@@ -1,0 +1,69 @@
+// The end of a game, where each round has grown into a sunflower as tall as its score.
+import browser
+import widgets/toasts
+import ../drawing/plant { Plant }
+import ../play
+import ../rules/deal { Field, rounds }
+import ../rules/game { Game }
+import ../rules/score { Outcome, round_points }
+import ./timer_switch { TimerSwitch }
+
+const top_score = rounds * round_points
+
+table rank(total: Int) -> Str {
+  0..=399   => "Seedling"
+  400..=649 => "Gardener"
+  650..=849 => "Botanist"
+  else      => "Golden eye"
+}
+
+fn caption(outcome: Outcome) -> Text {
+  match outcome {
+    :counted(marked, _, _) => "{marked.answer.left} & {marked.answer.right}"
+    :spotted(lineup, choice) => if choice == lineup.answer { "spotted" } else { "missed" }
+  }
+}
+
+pub view Garden(played: Game) {
+  var uncopied: Text? = none
+
+  fn copy_challenge() {
+    link = "{window.location.origin}{window.location.pathname}?field={played.field}"
+    challenge =
+      "I scored {played.score()} in Spirals in the Sunflower. Try the same flowers: {link}"
+    if await Clipboard.write(challenge) {
+      toasts.show("Copied a link to these flowers.", kind: :success)
+    } else {
+      @uncopied = challenge
+    }
+  }
+
+  <div class="garden">
+    <div class="panel">
+      <h2 class="headline" tabindex="-1" autofocus>{rank(played.score())}</h2>
+      <p class="points">
+        <strong>"{played.score()} of {top_score} points"</strong>
+        if play.best_score > 0 { " · Your best against the timer is {play.best_score}" }
+      </p>
+    </div>
+    <ol class="bed" aria-label="Points by round">
+      for at, outcome in played.outcomes key at {
+        <li style.--order="{at}">
+          <div class="growth"><Plant won={outcome.points()}/></div>
+          <strong>"{outcome.points()}"</strong>
+          <small>{caption(outcome)}</small>
+        </li>
+      }
+    </ol>
+    <div class="buttons">
+      <button class="primary" on.click={play.start(none)}>"Play a new field"</button>
+      <button on.click={await copy_challenge()}>"Challenge a friend"</button>
+    </div>
+    if @uncopied is some(challenge) {
+      <label>
+        "This browser wouldn’t copy it, so here it is" <input readonly value={challenge}/>
+      </label>
+    }
+    <TimerSwitch/>
+  </div>
+}

@@ -1,0 +1,11 @@
+.progress { display: flex; gap: 0.8rem; align-items: center; font-size: 0.9rem; white-space: nowrap }
+.round { color: var(--muted-foreground) }
+
+.pips { display: flex; gap: 0.25rem }
+.pips i { width: 0.55rem; height: 0.55rem; border-radius: 50%; background: var(--line) }
+.pips .now { box-shadow: inset 0 0 0 2px var(--gold) }
+.pips .done { background: var(--gold) }
+
+@media (max-width: 62rem) {
+  .progress { order: 1; gap: 0; width: 100%; justify-content: space-between }
+}

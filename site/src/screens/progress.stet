@@ -1,0 +1,19 @@
+// The round and the score so far.
+import ../play
+import ../rules/deal { rounds }
+import ../rules/game { Game }
+
+pub view Progress(playing: Game) {
+  // This round's points are held back while its arms are being counted, so as not to spoil it.
+  held_back = if play.color_in.running { playing.outcome()?.points() else 0 } else { 0 }
+
+  <div class="progress">
+    <span class="round">"Round {playing.round} of {rounds}"</span>
+    <span class="pips" aria-hidden="true">
+      for round in 1..=rounds {
+        <i class.done={round <= playing.outcomes.size} class.now={round == playing.round}></i>
+      }
+    </span>
+    <strong class="score">{(playing.score() - held_back).with_noun("point", "points")}</strong>
+  </div>
+}
