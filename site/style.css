@@ -48,6 +48,9 @@ body {
 .panel p { color: var(--muted-foreground) }
 .panel .points strong { color: var(--gold); font-size: 1.25rem }
 
+.segmented { display: flex; width: 100% }
+.segmented button { flex: 1 1 auto; padding-inline: 0.4rem }
+
 .buttons { display: flex; flex-wrap: wrap; gap: 0.6rem }
 .buttons > button { flex: 1 1 auto }
 .panel > button, .buttons > button { min-height: 2.9rem; font-size: 1rem }

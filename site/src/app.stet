@@ -1,9 +1,11 @@
 import site
+import widgets/tabs
 import widgets/toasts
 import ./drawing/flower { Paints }
 import ./play
 import ./screens/counting { Counting }
 import ./screens/garden { Garden }
+import ./screens/greenhouse { Greenhouse }
 import ./screens/progress { Progress }
 import ./screens/spotting { Spotting }
 import ./screens/welcome { Welcome }
@@ -11,17 +13,39 @@ import ./rules/game { Game }
 
 const config = site.Config { base: "./" }
 
+table Place  | label: Str {
+  field      | "Field"
+  greenhouse | "Greenhouse"
+}
+
 view Page() {
+  var place = Place.field
+
   <div class="page dark">
     <Paints/>
     <header class="masthead">
       <h1>"Spirals in the Sunflower"</h1>
-      if play.current is some(playing) and playing.phase != :finished {
+      if @place == :field and play.current is some(playing) and playing.phase != :finished {
         <Progress playing={playing}/>
       }
+      <tabs.Tabs
+        id="places"
+        aria-label="Places"
+        items={Place.all}
+        selected={@place}
+        on.select={@place = value}
+      >
+        view label(tab) { {tab.label} }
+      </tabs.Tabs>
     </header>
     <main>
-      if play.current is some(playing) { <GameScreen playing={playing}/> } else { <Welcome/> }
+      <tabs.Panel id="places">
+        match (@place, play.current) {
+          (:greenhouse, _) => <Greenhouse/>
+          (:field, none) => <Welcome/>
+          (:field, some(playing)) => <GameScreen playing={playing}/>
+        }
+      </tabs.Panel>
     </main>
     <toasts.ToastList/>
   </div>

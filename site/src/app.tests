@@ -16,3 +16,10 @@ test "the example holds still for someone who asks for less motion" {
   tab.visit("/")
   expect tab.texts(css(".count")) == ["34", "21"]
 }
+
+test "no run of presses makes the page panic" {
+  set_time_limit(120s)
+  tab = open_tab("/")
+  tab.click(each("Play", "Greenhouse"))
+  tab.run_random_steps(150)
+}

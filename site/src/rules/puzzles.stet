@@ -20,6 +20,16 @@ pub fn mark(head: Head, ring: Ring) -> MarkedHead? {
   MarkedHead { head, ring, answer: try spirals.count(head, ring) }
 }
 
+// Clear rings come in bands that share an answer. This gives the middle ring of each band.
+pub fn clearest_rings(head: Head) -> List<Ring> {
+  var bands = Map<Counts, List<Ring>>()
+  for ring in rings.all(head.seeds) {
+    if spirals.count(head, ring) is some(counts) { bands.get_or_insert(counts, []).push(ring) }
+  }
+
+  bands.values().map(band => band[band.size / 2])
+}
+
 // Several heads, of which just one grew at the golden angle.
 pub type Lineup { pub readonly heads: List<Head>, pub readonly answer: Size }
   claim @answer < @heads.size

@@ -26,6 +26,16 @@ pub fn seeds_on(ring: Ring) -> (Seed, Seed) {
 
 pub fn fits(ring: Ring, seeds: Seed) -> Bool { square(ring + rim_margin) <= 100 * seeds }
 
+// Every ring that fits a head of this size, from the center outward.
+pub fn all(seeds: Seed) -> List<Ring> {
+  var fitting = List<Ring>()
+  for ring in innermost..=outermost {
+    if fits(ring, seeds) { fitting.push(ring) }
+  }
+
+  fitting
+}
+
 pub fn radius(ring: Ring) -> F64 { F64(ring) / 10.0 }
 
 fn square(number: Int) -> Int { number * number }

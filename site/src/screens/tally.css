@@ -9,6 +9,3 @@
 dd { margin: 0 }
 .count { font: 700 2.75rem / 1.15 var(--font-heading); font-variant-numeric: lining-nums tabular-nums }
 .note { color: var(--muted-foreground); font-size: 0.875rem }
-
-.segmented { display: flex; width: 100% }
-.segmented button { flex: 1 }

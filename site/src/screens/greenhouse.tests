@@ -1,0 +1,77 @@
+import test_tabs { BrowserTab, css, open_tab, wait }
+import ../player { runs_clockwise, shapes_in, start_game }
+
+with test_tabs
+
+fn open_greenhouse() -> BrowserTab {
+  tab = open_tab("/")
+  tab.click("Greenhouse")
+  tab
+}
+
+test "rotating keeps the counts, and mirroring swaps them" {
+  tab = open_greenhouse()
+  before = tab.attribute(css(".glints"), "d")
+  tab.click("Rotate")
+  expect tab.attribute(css(".glints"), "d") != before
+  expect tab.texts(css(".count")) == ["34", "21"]
+  tab.click("Mirror")
+  expect tab.texts(css(".angle, .count")) == ["137.508°", "21", "34"]
+  expect tab.count(css(".left .arm")) == 21
+  expect runs_clockwise(tab, css(".left .arm:first-child .arm-line")) == false
+}
+
+test "both angle sliders work on a mirrored head, which stays mirrored" {
+  tab = open_greenhouse()
+  tab.click("Mirror")
+  tab.type("Whole degrees", "99")
+  tab.type("Thousandths of a degree", "502")
+  tab.type("Size of the ring", "150")
+  expect tab.texts(css(".angle, .count")) == ["99.502°", "29", "47"]
+}
+
+test "the clear rings are visited in turn, starting from an unclear one" {
+  tab = open_greenhouse()
+  tab.type("Size of the ring", "88")
+  expect tab.is_visible("No clear count here.") and tab.count(css(".arm")) == 0
+  for counts in ["34 21", "34 55", "13 8", "13 21"] {
+    tab.click("Next clear ring")
+    expect tab.texts(css(".count")).join(" ") == counts
+  }
+}
+
+test "spokes squeeze their seeds, and have no clear ring" {
+  tab = open_greenhouse()
+  tab.click("Squeezed")
+  expect shapes_in(tab, css(".squeezed")) == 0
+  tab.click("Spokes")
+
+  // Seed 4 is the first that's within 1.5 of the next on its spoke, as √12 - √4 is 1.46.
+  // Seed 1 is 1.47 from seed 4, which leaves only seeds 2 and 3 with room.
+  expect shapes_in(tab, css(".squeezed")) == 448
+  tab.click("Next clear ring")
+  expect tab.is_visible("This head has no clear ring. Try another angle.")
+}
+
+test "the ring stays inside a head that shrinks" {
+  tab = open_greenhouse()
+  tab.type("Number of seeds", "81")
+
+  // The last seed is 9 units out, the disk's edge 10, and so the ring 7.
+  expect shapes_in(tab, css(".glints")) == 81
+  expect tab.attribute(css(".ring"), "r")?.to_float() == 700.0
+  expect tab.texts(css(".count")) == ["13", "21"]
+}
+
+test "a visit to the greenhouse pauses a glimpse, and doesn't renew it" {
+  tab = start_game()
+  tab.click("Open the flower")
+  wait(4s)
+  tab.click("Greenhouse")
+  wait(1m)
+  tab.click("Field")
+  wait(1s)
+  expect tab.is_visible("Look!")
+  wait(1500ms)
+  expect tab.is_visible("How many arms?")
+}
