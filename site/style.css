@@ -63,5 +63,6 @@ button.primary:hover { background: #ffd35c }
   .masthead h1 { font-size: 1.05rem }
   .panel { gap: 0.8rem }
   .panel h2 { font-size: 1.5rem }
-  .scene { grid-template-columns: minmax(0, 32rem) }
+  .scene { grid-template-columns: minmax(0, 32rem); gap: 0.5rem }
+  .scene .flower { max-height: max(16rem, 44dvh) }
 }

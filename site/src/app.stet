@@ -23,7 +23,7 @@ view Page() {
 
   <div class="page dark">
     <Paints/>
-    <header class="masthead">
+    <header id="masthead" class="masthead">
       <h1>"Spirals in the Sunflower"</h1>
       if @place == :field and play.current is some(playing) and playing.phase != :finished {
         <Progress playing={playing}/>
@@ -52,6 +52,15 @@ view Page() {
 }
 
 view GameScreen(playing: Game) {
+  live round = playing.round
+
+  // On a small screen, the button that starts a round is a long way below its flower.
+  task show_flower {
+    restart on @round
+
+    Window.scroll_into_view("masthead")
+  }
+
   match playing.puzzle {
     _ if playing.phase == :finished => <Garden played={playing}/>
     :counting(marked) => <Counting key={playing.round} playing={playing} marked={marked}/>

@@ -1,4 +1,5 @@
 import test_tabs { css, open_blank_tab, open_tab, wait }
+import ./player { count_all_flowers, count_flower, pick_flowers }
 
 with test_tabs
 
@@ -22,4 +23,33 @@ test "no run of presses makes the page panic" {
   tab = open_tab("/")
   tab.click(each("Play", "Greenhouse"))
   tab.run_random_steps(150)
+}
+
+test "every screen fits the width of a small phone" {
+  set_time_limit(120s)
+  tab = open_tab("/?field=7")
+  tab.resize(340, 560)
+  tab.click("Greenhouse")
+  expect not tab.overflows_horizontally(css("html"))
+  tab.click("Field")
+  expect not tab.overflows_horizontally(css("html"))
+  tab.click("Play")
+  always(
+    () => not tab.overflows_horizontally(css("html")),
+    () => {
+      count_all_flowers(tab)
+      pick_flowers(tab, ["A", "A", "A", "A"])
+    },
+  )
+}
+
+test "on a phone, a new round starts with its whole flower in view" {
+  tab = open_tab("/")
+  tab.resize(340, 560)
+  tab.click("Play")
+  count_flower(tab, 10, 10)
+  expect tab.bounding_box(css(".flower")).y < 0.0
+  tab.click("Next round")
+  tab.click("Open the flower")
+  expect tab.bounding_box(css(".flower")).y >= 0.0
 }

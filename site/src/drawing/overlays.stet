@@ -17,7 +17,7 @@ pub view MarkedRing(head: Head, ring: Ring) {
 
 pub view Spirals(marked: MarkedHead, outlines: List<Text>, lit: Lighting) {
   <circle class="shade" r={disk_radius}/>
-  <MarkedRing head={marked.head} ring={marked.ring}/>
+  if lit.focus is not none { <MarkedRing head={marked.head} ring={marked.ring}/> }
   for side in Side.all if lit.focus is none or lit.focus == side {
     <Family
       marked={marked}
@@ -27,6 +27,9 @@ pub view Spirals(marked: MarkedHead, outlines: List<Text>, lit: Lighting) {
       is_filled={lit.focus == side}
     />
   }
+
+  // The ring goes under the arms' numbers, but would be lost under a net of lines.
+  if lit.focus is none { <MarkedRing head={marked.head} ring={marked.ring}/> }
 }
 
 // One arm of each family, to show a beginner what to look for.

@@ -4,3 +4,8 @@
 .reading { display: grid; min-height: 6.6rem }
 .reading p { align-content: center; padding: 0.5rem 0.9rem; border: 1px dashed var(--line); border-radius: var(--radius) }
 .reading strong { color: var(--foreground) }
+
+/* On a phone, the flower stays in sight while its controls scroll. */
+@media (max-width: 50rem) and (min-height: 34rem) {
+  .specimen { position: sticky; top: 0; z-index: 2; margin-inline: -1rem; background: #14261fe6; backdrop-filter: blur(12px) }
+}

@@ -29,7 +29,7 @@ var lens = Lens.both
 
 pub view Greenhouse() {
   <div class="scene">
-    <Specimen/>
+    <div class="specimen"><Specimen/></div>
     <div class="panel">
       <h2>"Grow your own"</h2>
       <Varieties/>

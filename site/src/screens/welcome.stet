@@ -47,10 +47,10 @@ pub view Welcome() {
           if side == :left { "counterclockwise" } else { "clockwise" }
         }
       </Tally>
+      <button class="primary" on.click={play.start(@invitation)}>"Play"</button>
       <p>
         "Six flowers to count, and then four lineups in which only one grew at the golden angle."
       </p>
-      <button class="primary" on.click={play.start(@invitation)}>"Play"</button>
       <TimerSwitch/>
       if @invitation is some(field) { <p>"This link deals the flowers of field {field}."</p> }
     </div>
