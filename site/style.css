@@ -5,12 +5,6 @@
 /* The page is a field at dusk, so it's dark whatever the device prefers. */
 :root {
   color-scheme: dark;
-  --background: #101d1a;
-  --foreground: #f7f0dd;
-  --muted-foreground: #b1bdae;
-  --secondary: #2a3d34;
-  --muted: #24362e;
-  --accent: #344a3f;
   --gold: #fbbf24;
   --left: #62d0f5;
   --right: #ff8fb3;
@@ -23,7 +17,14 @@
 }
 
 body {
+  --background: #101d1a;
+  --foreground: #f7f0dd;
+  --muted-foreground: #b1bdae;
+  --secondary: #2a3d34;
+  --muted: #24362e;
+  --accent: #344a3f;
   min-height: 100dvh;
+  color: var(--foreground);
   background: radial-gradient(ellipse at 32% 45%, #22402f, transparent 70%) var(--background);
 }
 

@@ -11,7 +11,7 @@ pub view Direction(side: Side) {
 }
 
 // Counts the arms as they're lit, with a note under each number.
-pub view Tally(lit: Lighting, note: view(Side) = view(side) {}) {
+pub view Tally(lit: Lighting, note: view(Side) = view(_) {}) {
   <dl class="tally">
     for side in Side.all {
       <div>
