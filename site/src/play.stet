@@ -1,13 +1,11 @@
 // The game that's being played, and the clocks that pace it.
 import storage
 import ./drawing/lighting { Lighting }
-import ./rules/deal { Field, last_field }
+import ./rules/deal { Field, highest_guess, last_field, lowest_guess }
 import ./rules/game { Game }
 import ./rules/head { Side }
 import ./rules/spirals { Counts }
 
-pub const lowest_guess = 2
-pub const highest_guess = 80
 pub const glimpse_time = 6s
 
 const first_guess = Counts { left: 10, right: 10 }

@@ -8,6 +8,10 @@ import ./rings { Ring }
 pub const rounds = 10
 pub const last_field = 99_999
 
+// Every answer that can be dealt is in this range.
+pub const lowest_guess = 2
+pub const highest_guess = 80
+
 pub type Field = Int where 1 <= it <= last_field
 pub type Round = Int where 1 <= it <= rounds
 

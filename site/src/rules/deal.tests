@@ -1,3 +1,4 @@
+import ./head { Side }
 import ./ruler { check_by_ruler }
 import ./spirals { Counts }
 
@@ -16,6 +17,10 @@ fn check_rings(turn: Angle, inner: Ring, outer: Ring) {
   for ring in inner..=outer {
     marked = puzzles.mark(head_around(ring, turn), ring) else continue
     check_by_ruler(marked.head, ring, marked.answer)
+    for side in Side.all {
+      expect lowest_guess <= marked.answer.toward(side) <= highest_guess
+    }
+
     clear_rings += 1
   }
 

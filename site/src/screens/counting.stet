@@ -4,6 +4,7 @@ import ../drawing/flower { Flower, Seeds }
 import ../drawing/overlays { MarkedRing, SampleArms, Spirals }
 import ../drawing/seed_shapes
 import ../play
+import ../rules/deal { highest_guess, lowest_guess }
 import ../rules/game { Game, Phase }
 import ../rules/head { Side }
 import ../rules/puzzles { MarkedHead }
@@ -103,8 +104,8 @@ view Answering(can_look_again: Bool) {
     <Dial
       label="Arms curving {side.name}"
       number={play.guess.toward(side)}
-      low={play.lowest_guess}
-      high={play.highest_guess}
+      low={lowest_guess}
+      high={highest_guess}
       has_focus={side == :left}
       class={if side == :left { "tint-left" } else { "tint-right" }}
       on.set={play.set_guess(side, value)}

@@ -1,5 +1,5 @@
 import test_tabs { css }
-import ../player { count_all_flowers, shapes_in, start_game }
+import ../player { count_all_flowers, count_flower, shapes_in, start_game }
 
 with test_tabs
 
@@ -27,4 +27,16 @@ test "a wrong pick shows how far off it was, and which seeds are squeezed" {
     == ["0 of 280 squeezed", "184 of 280 squeezed", "184 of 280 squeezed"]
   expect shapes_in(tab, css(".chosen .glints")) == 280
   expect shapes_in(tab, css(".chosen .squeezed")) == 184
+}
+
+test "a double click on Next round doesn't pick the flower that appears under it" {
+  set_time_limit(120s)
+  tab = start_game()
+  tab.resize(1280, 720)
+  for round in 1..=6 {
+    count_flower(tab, 10, 10)
+    if round < 6 { tab.click("Next round") } else { tab.double_click("Next round") }
+  }
+
+  expect tab.is_visible("Which one grew at the golden angle?")
 }
