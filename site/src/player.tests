@@ -49,11 +49,15 @@ pub fn shapes_in(tab: BrowserTab, target: Str) -> Int {
   path.bytes.count(byte => byte == 'M')
 }
 
+pub fn coordinates(path: Str) -> List<Int> {
+  path[1..].replace(",", " ").split(' ').list().filter_map(word => word.to_int())
+}
+
 // Whether every step of a drawn path goes clockwise on the screen, where y runs down, or none if
 // they differ. The path has to run outward.
 pub fn runs_clockwise(tab: BrowserTab, target: Str) -> Bool? {
   path = tab.attribute(target, "d") else panic("it's a path")
-  numbers = path[1..].replace(",", " ").split(' ').list().filter_map(word => word.to_int())
+  numbers = coordinates(path)
   var turns = Set<Bool>()
   for at in 0..numbers.size - 2 by 2 {
     (x, y, next_x, next_y) = (numbers[at], numbers[at + 1], numbers[at + 2], numbers[at + 3])

@@ -12,6 +12,8 @@ test "the garden shows each round, and shares a link to the same field" {
   expect tab.texts(css(".bed small"))[4..].join(", ")
     == "49 & 30, 55 & 34, spotted, missed, spotted, missed"
   expect tab.count(css(".bloom")) == 8
+  expect tab.attribute(css("li:first-child .stem"), "d") == "M0,0Q8,-115 0,-230"
+  expect tab.attribute(css("li:last-child .stem"), "d") == "M0,0Q8,-15 0,-30"
   tab.click("Challenge a friend")
   copied = tab.copied() else ""
   expect copied.starts_with("I scored 800 ") and copied.ends_with("/?field=7")

@@ -68,13 +68,12 @@ view Suspect(head: Head, letter: Str, is_revealed: Bool, is_chosen: Bool, on.cho
   live outlines = seed_shapes.outlines(head)
 
   <div class="suspect" class.golden={is_revealed and head.is_golden()} class.chosen={is_chosen}>
-    // The second click of a double click on "Next round" mustn't choose the flower that appears
     // under it.
     <button
       class="plain"
       aria-label="Flower {letter}"
       disabled={is_revealed}
-      on.click={if event.click_count < 2 { on.choose() }}
+      on.click={on.choose()}
     >
       <Flower head={head} label="A sunflower">
         <Seeds head={head} outlines={@outlines}/>

@@ -1,5 +1,5 @@
 import test_tabs { css, wait }
-import ../player { count_flower, estimate, glimpse, start_game }
+import ../player { coordinates, count_flower, estimate, glimpse, start_game }
 
 with test_tabs
 
@@ -36,6 +36,22 @@ test "skipping stops the count, and then either family can be studied" {
     tab.click(choice)
     wait(1s)
     expect (tab.count(css(".left .arm")), tab.count(css(".right .arm"))) == (left, right)
+  }
+}
+
+test "an arm fills in just the seeds that its line runs through" {
+  tab = start_game()
+  count_flower(tab, 21, 13)
+  tab.click("Left arms")
+  line = coordinates(tab.attribute(css(".arm:first-child .arm-line"), "d") else "M")
+  filled = tab.attribute(css(".arm:first-child .arm-seeds"), "d") else ""
+  outlines = filled.split('Z').list().filter(outline => not outline.is_empty())
+  expect outlines.size >= 2 and 2 * outlines.size == line.size
+  for at, outline in outlines {
+    corner = coordinates(outline)
+
+    // The seeds of this head are at least 118 apart.
+    expect F64(corner[0] - line[2 * at]).hypot(F64(corner[1] - line[2 * at + 1])) < 59.0
   }
 }
 
