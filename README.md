@@ -33,7 +33,7 @@ Seed n lies √n units from the center. It's on a ring if its center is at most 
 
 ### Only tested
 
-- The formula for the distance between two seeds, which the proofs take as given, and that any ring is clear at all. Every angle and ring that can be dealt is counted again from plain coordinates, by code that shares no geometry with the game's.
+- The formulas for how far one seed is from another, and on which side, which the proofs take as given, and that any ring is clear at all. Every angle and ring that can be dealt is counted again from plain coordinates, by code that shares no geometry with the game's.
 - That every round can be dealt, and that a golden head has no squeezed seeds.
 - The points for a near miss, the timer, the best score and the links.
 - All that's drawn. The page tests read back the figures, the number of arms and the way that they curve.

@@ -29,6 +29,7 @@ type Level =
   | counting(turns: List<Angle>, inner: Ring, outer: Ring)
   | spotting(heads: Size, seeds: Seed, tightest: u16, loosest: u16)
 
+// No two counting rounds share a pair of counts, which is why the narrow oddity skips round 5.
 table level(round: Round) -> Level {
   1  => :counting([golden_angle], 60, 80)
   2  => :counting(oddities, 55, 80)

@@ -115,6 +115,7 @@ proof fn rotating_keeps_reading(head: Head, seed: Seed, angle: Angle) {
     rotated.distance(seed, other) == head.distance(seed, other)
       and lean(rotated, seed, other) == lean(head, seed, other)
   } by {
+    // Both seeds turn by the same angle, so the angle between them stays the same.
     rotating_keeps_pairs(head, angle, seed, other)
   }
 
