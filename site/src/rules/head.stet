@@ -24,6 +24,7 @@ pub fn radius(seed: Seed) -> F64 { F64(seed).sqrt() }
 pub fn Head.bearing(self, seed: Seed) -> Angle { (@rotation + seed * @turn) % full_turn }
 
 pub fn Head.rotated(self, angle: Angle) -> Head {
+  claim result.seeds == @seeds
   claim every seed: Seed { result.bearing(seed) == (@bearing(seed) + angle) % full_turn }
 
   Head { ..self, rotation: (@rotation + angle) % full_turn }
@@ -31,6 +32,7 @@ pub fn Head.rotated(self, angle: Angle) -> Head {
 
 // The head with its left and right exchanged.
 pub fn Head.mirrored(self) -> Head {
+  claim result.seeds == @seeds
   claim every seed: Seed { (result.bearing(seed) + @bearing(seed)) % full_turn == 0 }
 
   Head { ..self, turn: reversed(@turn), rotation: reversed(@rotation) }
@@ -47,6 +49,10 @@ pub fn Head.is_golden(self) -> Bool {
 
 // The side of `from` on which `to` lies, or none if they're in line with the center.
 pub fn Head.side(self, from: Seed, to: Seed) -> Side? {
+  spec clockwise = ((to - from) * @turn).floor_mod(360_000)
+  claim (result == :right) == (0 < clockwise < 180_000)
+  claim (result == :left) == (180_000 < clockwise)
+
   sweep = @sweep(from, to)
   if sweep == 0 or sweep == half_turn { return none }
   if sweep < half_turn { :right } else { :left }
