@@ -1,3 +1,5 @@
+import ./ruler
+
 const cross = Head { turn: 90 * degree, seeds: 30 }
 
 test "the golden angle divides a circle in the golden ratio" {
@@ -21,4 +23,16 @@ test "clockwise is right, and a seed in line with the center is on neither side"
   expect cross.side(4, 5) == :right
   expect cross.side(4, 7) == :left
   expect cross.side(4, 6) is none and cross.side(4, 8) is none
+}
+
+test "distances and sides agree with plain coordinates" (head: Head, from: Seed, to: Seed) {
+  expect F64(head.distance(from, to)).is_near(1000.0 * ruler.measure(head, from, to), 0.501)
+  if head.side(from, to) is some(side) {
+    expect (side == :right) == ruler.is_clockwise(head, from, to)
+  }
+}
+
+test "the widest distance in the largest head fits" {
+  // This is √999 + √1000.
+  expect Head { turn: half_turn, seeds: most_seeds }.distance(999, 1000) == 63_230
 }

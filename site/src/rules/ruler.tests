@@ -7,7 +7,7 @@ import ./spirals { Counts }
 type Family { crossings: Int, mean_length: F64, clockwise: Int }
 
 // North is positive y here.
-fn position(head: Head, seed: Int) -> (F64, F64) {
+pub fn position(head: Head, seed: Int) -> (F64, F64) {
   angle = (F64(head.rotation + seed * head.turn) / 1000.0).to_radians()
   (F64(seed).sqrt() * angle.sin(), F64(seed).sqrt() * angle.cos())
 }
@@ -37,4 +37,39 @@ pub fn check_by_ruler(head: Head, ring: Int, counts: Counts) {
   expect (left.crossings, left.clockwise) == (counts.left, 0)
   expect (right.crossings, right.clockwise) == (counts.right, counts.right)
   expect families[2].mean_length > 1.12 * families[1].mean_length
+}
+
+pub fn measure(head: Head, from: Int, to: Int) -> F64 {
+  ((x, y), (next_x, next_y)) = (position(head, from), position(head, to))
+  (next_x - x).hypot(next_y - y)
+}
+
+pub fn is_clockwise(head: Head, from: Int, to: Int) -> Bool {
+  ((x, y), (next_x, next_y)) = (position(head, from), position(head, to))
+  x * next_y - y * next_x < 0.0
+}
+
+// README.md's rules for counting, followed to the letter. Unlike the check above, this also says
+// which rings have no count.
+pub fn count_by_the_book(head: Head, ring: Int) -> Counts? {
+  if (ring + 20) * (ring + 20) > 100 * head.seeds { return none }
+  on_ring = List.filled_by(head.seeds, at => at + 1)
+    .filter(seed => (ring - 10) * (ring - 10) <= 100 * seed <= ring * ring)
+  counts = try read_by_the_book(head, on_ring[0])
+  if 100 * max(counts.left, counts.right) > ring * ring { return none }
+  if on_ring.all(seed => read_by_the_book(head, seed) == counts) { counts } else { none }
+}
+
+fn read_by_the_book(head: Head, seed: Int) -> Counts? {
+  neighbors = List.filled_by(head.seeds - seed, at => seed + at + 1)
+    .map(other => ((1000.0 * measure(head, seed, other)).round().to_int_clamped(), other))
+    .sorted()
+  if 100 * neighbors[2].0 <= 115 * neighbors[1].0 { return none }
+  var left: Int? = none, right: Int? = none
+  for (length, other) in neighbors[..2] {
+    if 1000.0 * (F64(other).sqrt() - F64(seed).sqrt()) > 0.978 * F64(length) { return none }
+    if is_clockwise(head, seed, other) { right = other - seed } else { left = other - seed }
+  }
+
+  Counts { left: try left, right: try right }
 }

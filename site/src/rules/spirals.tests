@@ -1,5 +1,5 @@
 import ./head { degree, golden_angle }
-import ./ruler { check_by_ruler }
+import ./ruler { check_by_ruler, count_by_the_book }
 
 const golden = Head { turn: golden_angle, seeds: 1000 }
 
@@ -24,6 +24,12 @@ test "straight spokes have no count" {
     is none
 }
 
+// The leans were worked out separately. The second ring is clear in every other way.
+test "arms that lean 12.8° are counted, and those that lean 11.9° aren't" {
+  expect count(Head { turn: 137_000, seeds: 200 }, 70) == Counts { left: 21, right: 8 }
+  expect count(Head { turn: 137_010, seeds: 200 }, 70) is none
+}
+
 test "a ring at the rim or beyond it has no count" {
   expect count(Head { ..golden, seeds: each(1, 100, 168) }, 110) is none
   expect count(Head { ..golden, seeds: 169 }, 110) is not none
@@ -45,4 +51,22 @@ test "whatever is counted agrees with a ruler" {
   }
 
   expect counted > 100
+}
+
+test "rings are counted and refused just as the rules say, at angles all round the circle" {
+  (ring, seeds) = each((30, 25), (35, 31), (47, 120), (70, 80), (70, 81), (113, 280), (170, 500))
+  var counted = 0
+  for turn in 0..360_000 by 311 {
+    head = Head { turn, seeds, rotation: turn / 3 }
+    counts = count(head, ring)
+    expect counts == count_by_the_book(head, ring)
+    if counts is not none { counted += 1 }
+  }
+
+  // Only the head of 80 seeds is too small for its ring.
+  expect (counted == 0) == (seeds == 80)
+}
+
+test "any ring of any head is counted as the rules say" (head: Head, ring: Ring) {
+  expect count(head, ring) == count_by_the_book(head, ring)
 }
