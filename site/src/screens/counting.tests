@@ -1,4 +1,8 @@
 import test_tabs { css, open_tab, wait }
+import ../picture { expect_arms, expect_ring, expect_seeds }
+import ../rules/deal
+import ../rules/head { Side }
+import ../rules/ruler { check_by_ruler }
 import ../player { estimate, glimpse, runs_clockwise, start_game }
 
 with test_tabs
@@ -43,6 +47,35 @@ test "only the first two flowers have a sample of each arm traced" {
     expect tab.texts(css(".guess")) == ["10", "10"]
     estimate(tab, 20, 20)
     tab.click("Skip")
+    tab.click("Next round")
+  }
+}
+
+test "the head and the ring that are glimpsed are the ones that are counted" {
+  field = each(7, 4821)
+  tab = open_tab("/?field={field}")
+  tab.click("Play")
+  for round in 1..=6 {
+    :counting(marked) = deal.puzzle(field, round) else panic("it's a counting round")
+    expect_ring(tab, marked.head, marked.ring)
+    tab.click("Open the flower")
+    wait(1s)
+    expect_seeds(tab, ".flower", marked.head)
+    expect_ring(tab, marked.head, marked.ring)
+    for side in Side.all {
+      expect_arms(tab, marked, side, if round <= 2 { 1 } else { 0 })
+    }
+
+    tab.click("I’ve seen enough")
+    expect_ring(tab, marked.head, marked.ring)
+    estimate(tab, 20, 20)
+    expect_ring(tab, marked.head, marked.ring)
+    tab.click("Skip")
+    expect_seeds(tab, ".flower", marked.head)
+    expect_ring(tab, marked.head, marked.ring)
+    for side in Side.all { expect_arms(tab, marked, side, marked.answer.toward(side)) }
+    expect tab.texts(css(".count")) == ["{marked.answer.left}", "{marked.answer.right}"]
+    check_by_ruler(marked.head, marked.ring, marked.answer)
     tab.click("Next round")
   }
 }
