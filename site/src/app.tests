@@ -1,4 +1,7 @@
 import test_tabs { css, open_blank_tab, open_tab, wait }
+import ./picture { expect_arms, expect_ring, expect_seeds }
+import ./rules/head { Head }
+import ./rules/puzzles
 import ./player { count_all_flowers, count_flower, pick_flowers }
 
 with test_tabs
@@ -9,6 +12,13 @@ test "the first screen counts out an example" {
   wait(20s)
   expect tab.texts(css(".count")) == ["34", "21"]
   expect (tab.count(css(".left .arm")), tab.count(css(".right .arm"))) == (34, 21)
+  example = puzzles.mark(Head { turn: 137_508, seeds: 280 }, 113) else panic("the ring is clear")
+  expect_seeds(tab, ".flower", example.head)
+  expect_ring(tab, example.head, example.ring)
+  expect_arms(tab, example, :left, 34)
+  expect_arms(tab, example, :right, 21)
+  expect tab.texts(css(".direction, .note"))
+    == ["Curving left", "counterclockwise", "Curving right", "clockwise"]
 }
 
 test "the example holds still for someone who asks for less motion" {

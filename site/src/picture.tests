@@ -13,7 +13,8 @@ fn scale(head: Head) -> F64 { 1000.0 / (F64(head.seeds).sqrt() + 1.0) }
 
 // Where each seed belongs in the picture, whose y runs down.
 fn centers(head: Head) -> List<Spot> {
-  List.filled_by(head.seeds, at => ruler.position(head, at + 1))
+  List
+    .filled_by(head.seeds, at => ruler.position(head, at + 1))
     .map(((x, y)) => (x * scale(head), -y * scale(head)))
 }
 
@@ -74,6 +75,7 @@ pub fn expect_arms(tab: BrowserTab, marked: MarkedHead, side: Side, arms: Int) {
     seeds = line.map(spot => {
       1 + (places.find_where(it => apart(it, spot) < 1.0) else panic("an arm misses its seed"))
     })
+
     for at in 1..seeds.size { expect seeds[at] - seeds[at - 1] == gap }
     outside = seeds.first_where(seed => seed > last_inside) else panic("an arm stops short")
     expect seeds[0] <= last_inside and crossings.add(outside)

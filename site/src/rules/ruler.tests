@@ -53,7 +53,8 @@ pub fn is_clockwise(head: Head, from: Int, to: Int) -> Bool {
 // which rings have no count.
 pub fn count_by_the_book(head: Head, ring: Int) -> Counts? {
   if (ring + 20) * (ring + 20) > 100 * head.seeds { return none }
-  on_ring = List.filled_by(head.seeds, at => at + 1)
+  on_ring = List
+    .filled_by(head.seeds, at => at + 1)
     .filter(seed => (ring - 10) * (ring - 10) <= 100 * seed <= ring * ring)
   counts = try read_by_the_book(head, on_ring[0])
   if 100 * max(counts.left, counts.right) > ring * ring { return none }
@@ -61,7 +62,8 @@ pub fn count_by_the_book(head: Head, ring: Int) -> Counts? {
 }
 
 fn read_by_the_book(head: Head, seed: Int) -> Counts? {
-  neighbors = List.filled_by(head.seeds - seed, at => seed + at + 1)
+  neighbors = List
+    .filled_by(head.seeds - seed, at => seed + at + 1)
     .map(other => ((1000.0 * measure(head, seed, other)).round().to_int_clamped(), other))
     .sorted()
   if 100 * neighbors[2].0 <= 115 * neighbors[1].0 { return none }
@@ -72,4 +74,18 @@ fn read_by_the_book(head: Head, seed: Int) -> Counts? {
   }
 
   Counts { left: try left, right: try right }
+}
+
+// The seeds that are under 1.5 units from another, to the nearest thousandth.
+pub fn squeezed_seeds(head: Head) -> List<Int> {
+  places = List.filled_by(head.seeds, at => position(head, at + 1))
+  var squeezed = List<Int>()
+  for at, (x, y) in places {
+    // A seed is always that close to itself.
+    if places.count(other => (other.0 - x).hypot(other.1 - y) < 1.4995) > 1 {
+      squeezed.push(at + 1)
+    }
+  }
+
+  squeezed
 }

@@ -1,4 +1,7 @@
 import test_tabs { BrowserTab, css, open_tab, wait }
+import ../picture { expect_arms, expect_ring, expect_seeds }
+import ../rules/head { Head }
+import ../rules/puzzles
 import ../player { runs_clockwise, shapes_in, start_game }
 
 with test_tabs
@@ -28,6 +31,26 @@ test "both angle sliders work on a mirrored head, which stays mirrored" {
   tab.type("Thousandths of a degree", "502")
   tab.type("Size of the ring", "150")
   expect tab.texts(css(".angle, .count")) == ["99.502°", "29", "47"]
+}
+
+test "the head and the ring on show are the ones that the controls describe" {
+  tab = open_greenhouse()
+  tab.click("Lucas")
+  tab.type("Number of seeds", "300")
+  tab.type("Size of the ring", "150")
+  tab.click("Rotate")
+  tab.click("Mirror")
+  head = Head { turn: 360_000 - 99_502, seeds: 300, rotation: 335_000 }
+  marked = puzzles.mark(head, 150) else panic("the ring is clear")
+  expect_seeds(tab, ".flower", head)
+  for (lens, left, right) in [
+    ("Both", 29, 47), ("Left", 29, 0), ("Right", 0, 47), ("Seeds", 0, 0),
+  ] {
+    tab.click(lens)
+    expect_ring(tab, head, 150)
+    expect_arms(tab, marked, :left, left)
+    expect_arms(tab, marked, :right, right)
+  }
 }
 
 test "the clear rings are visited in turn, starting from an unclear one" {

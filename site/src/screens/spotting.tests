@@ -1,4 +1,7 @@
 import test_tabs { css }
+import ../picture { expect_seeds, outlined_seeds }
+import ../rules/deal
+import ../rules/ruler
 import ../player { count_all_flowers, count_flower, shapes_in, start_game }
 
 with test_tabs
@@ -11,6 +14,36 @@ test "a lineup gives nothing away until a head is picked" {
   expect tab.texts(css("h2, .points")) == ["That’s the golden one!", "100 points"]
   expect tab.texts(css(".angle")) == ["136.51°", "136.55°", "137.51° golden"]
   expect tab.is_disabled("Flower B")
+}
+
+test "each lineup shows the heads that were dealt, and marks just their squeezed seeds" {
+  tab = start_game()
+  count_all_flowers(tab)
+  for round in 7..=10 {
+    :spotting(lineup) = deal.puzzle(7, round) else panic("it's a spotting round")
+    expect tab.count(css(".suspect")) == lineup.heads.size
+    for at, head in lineup.heads { expect_seeds(tab, ".suspect:nth-child({at + 1})", head) }
+    tab.click(css(".suspect:nth-child({lineup.answer + 1}) button"))
+    expect tab.texts(css(".points")) == ["100 points"]
+    for at, head in lineup.heads {
+      expect outlined_seeds(tab, ".suspect:nth-child({at + 1}) .squeezed", head)
+        == ruler.squeezed_seeds(head)
+    }
+
+    tab.click(if round == 10 { "See your garden" } else { "Next round" })
+  }
+}
+
+test "before a pick, nothing but its letter and its picture sets the golden head apart" {
+  tab = start_game()
+  count_all_flowers(tab)
+  expect tab.texts(css(".suspect")) == ["A", "B", "C"]
+  for at, letter in ["A", "B", "C"] {
+    suspect = ".suspect:nth-child({at + 1})"
+    expect tab.name_of(css("{suspect} button")) == "Flower {letter}"
+    expect tab.attribute(css("{suspect} svg"), "aria-label") == "A sunflower"
+    expect not tab.is_focused("Flower {letter}")
+  }
 }
 
 // The numbers of squeezed seeds were worked out separately, from every pair's coordinates.
