@@ -26,8 +26,14 @@ pub live best_score = @record.value
 pub fn set_timed(timed: Bool) { @is_timed = timed }
 
 pub fn start(field: Field?) {
-  @current = Game(field else (1 + Random.below(last_field)))
+  @current = Game(field else new_field())
   @guess = first_guess
+}
+
+// Any field but the one that has just been played.
+fn new_field() -> Field {
+  played = @current?.field else return 1 + Random.below(last_field)
+  deal.field_after(played, 1 + Random.below(last_field - 1))
 }
 
 pub fn open_flower() {

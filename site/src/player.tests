@@ -43,6 +43,16 @@ pub fn pick_flowers(tab: BrowserTab, letters: [Str]) {
   }
 }
 
+// Plays any field to its end, with the same answers every time.
+pub fn play_blindly(tab: BrowserTab) {
+  for _ in 1..=6 {
+    count_flower(tab, 2, 2)
+    tab.click("Next round")
+  }
+
+  pick_flowers(tab, ["A", "A", "A", "A"])
+}
+
 // The number of separate shapes in a drawn path.
 pub fn shapes_in(tab: BrowserTab, target: Str) -> Int {
   path = tab.attribute(target, "d") else panic("it's a path")

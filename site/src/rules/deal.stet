@@ -43,6 +43,15 @@ table level(round: Round) -> Level {
   10 => :spotting(4, 320, 1330, 1450)
 }
 
+// The field that's this many on from another, going round from the last to the first.
+pub fn field_after(played: Field, steps: Int) -> Field {
+  require 1 <= steps < last_field
+  claim result != played
+  claim (result - played).floor_mod(last_field) == steps
+
+  (played - 1 + steps) % last_field + 1
+}
+
 pub fn puzzle(field: Field, round: Round) -> Puzzle {
   var rng = random.stream(field, round)
   match level(round) {

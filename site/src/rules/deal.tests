@@ -60,3 +60,10 @@ test "the answers differ from field to field" {
   expect counts.has(Counts { left: 21, right: 13 }) and counts.has(Counts { left: 13, right: 21 })
   expect places.size == 3
 }
+
+test field_after {
+  7, 1               => 8
+  7, last_field - 1  => 6
+  1, last_field - 1  => last_field
+  last_field, 1      => 1
+}

@@ -1,5 +1,5 @@
-import test_tabs { css, open_tab }
-import ../player { count_all_flowers, pick_flowers, start_game }
+import test_tabs { BrowserTab, css, open_tab }
+import ../player { count_all_flowers, pick_flowers, play_blindly, start_game }
 
 with test_tabs
 
@@ -19,6 +19,47 @@ test "the garden shows each round, and shares a link to the same field" {
   expect copied.starts_with("I scored 800 ") and copied.ends_with("/?field=7")
   tab.click("Play a new field")
   expect tab.texts(css(".round, .score")) == ["Round 1 of 10", "0 points"]
+}
+
+// The field that the challenge links to. The rest of the link differs between test browsers.
+fn shared_field(tab: BrowserTab) -> Int {
+  tab.click("Challenge a friend")
+  copied = tab.copied() else panic("the challenge was copied")
+  copied.cut_text("/?field=").1?.to_int() else panic("it ends with a link")
+}
+
+test "each new game is a new field" {
+  tab = open_tab("/?field=1")
+  tab.click("Play")
+  var fields = Set<Int>()
+  for _ in 1..=3 {
+    play_blindly(tab)
+    expect fields.add(shared_field(tab))
+    tab.click("Play a new field")
+  }
+}
+
+test "visitors without a link get different fields" {
+  var fields = Set<Int>()
+  for visitor in ["ann", "bo"] {
+    tab = open_tab("/", browser: visitor)
+    tab.click("Play")
+    play_blindly(tab)
+    expect fields.add(shared_field(tab))
+  }
+}
+
+test "a friend who follows the link gets the same rounds, in a field that was drawn at random" {
+  tab = open_tab("/?field=7")
+  tab.click("Play")
+  play_blindly(tab)
+  tab.click("Play a new field")
+  play_blindly(tab)
+  friend = open_tab("/?field={shared_field(tab)}", browser: "friend")
+  friend.click("Play")
+  play_blindly(friend)
+  expect friend.texts(css(".bed li")) == tab.texts(css(".bed li"))
+  expect shared_field(friend) == shared_field(tab)
 }
 
 test "only a better score in a timed game replaces the best" {
