@@ -10,6 +10,9 @@ import ./screens/progress { Progress }
 import ./screens/spotting { Spotting }
 import ./screens/welcome { Welcome }
 import ./rules/game { Game }
+import ./sharing { BrowserClipboard, Sharing }
+
+with Sharing = BrowserClipboard {}
 
 const config = site.Config { base: "./" }
 

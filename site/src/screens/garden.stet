@@ -6,6 +6,7 @@ import ../play
 import ../rules/deal { Field, rounds }
 import ../rules/game { Game }
 import ../rules/score { Outcome, round_points }
+import ../sharing { Sharing }
 import ./timer_switch { TimerSwitch }
 
 const top_score = rounds * round_points
@@ -31,7 +32,8 @@ pub view Garden(played: Game) {
     link = "{window.location.origin}{window.location.pathname}?field={played.field}"
     challenge =
       "I scored {played.score()} in Spirals in the Sunflower. Try the same flowers: {link}"
-    if await Clipboard.write(challenge) {
+    if await Sharing.copy_text(challenge) is :copied {
+      @uncopied = none
       toasts.show("Copied a link to these flowers.", kind: :success)
     } else {
       @uncopied = challenge

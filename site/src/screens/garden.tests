@@ -1,5 +1,6 @@
-import test_tabs { BrowserTab, css, open_tab }
+import test_tabs { BrowserTab, css, open_tab, wait }
 import ../player { count_all_flowers, pick_flowers, play_blindly, start_game }
+import ../sharing { Sharing }
 
 with test_tabs
 
@@ -17,8 +18,31 @@ test "the garden shows each round, and shares a link to the same field" {
   tab.click("Challenge a friend")
   copied = tab.copied() else ""
   expect copied.starts_with("I scored 800 ") and copied.ends_with("/?field=7")
+  expect tab.is_visible("Copied a link to these flowers.") and tab.count(css("[readonly]")) == 0
   tab.click("Play a new field")
   expect tab.texts(css(".round, .score")) == ["Round 1 of 10", "0 points"]
+}
+
+// Refuses the first time that it's asked.
+type BalkyClipboard { has_refused: Bool = false }
+
+BalkyClipboard is Sharing {
+  fn copy_text(edit self, _text: Str) -> Sharing.copy_text {
+    if replace(edit @has_refused, true) { :copied } else { :refused }
+  }
+}
+
+test "a challenge that can't be copied is shown, until it can be" with Sharing = BalkyClipboard {} {
+  tab = start_game()
+  count_all_flowers(tab)
+  pick_flowers(tab, ["C", "B", "A", "A"])
+  tab.click("Challenge a friend")
+  shown = tab.value("This browser wouldn’t copy it, so here it is")
+  expect shown.starts_with("I scored 800 ") and shown.ends_with("/?field=7")
+  expect not tab.is_visible("Copied a link to these flowers.")
+  wait(1s)
+  tab.click("Challenge a friend")
+  expect tab.is_visible("Copied a link to these flowers.") and tab.count(css("[readonly]")) == 0
 }
 
 // The field that the challenge links to. The rest of the link differs between test browsers.
