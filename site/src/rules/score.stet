@@ -19,6 +19,9 @@ pub fn estimate_points(guess: Seed, actual: Seed) -> Points {
   claim result <= 50
   claim (result == 50) == (guess == actual)
   claim if 2 * (guess - actual).abs() >= actual { result == 0 }
+  claim if 0 < 2 * (guess - actual).abs() < actual {
+    result == 45 * (actual - 2 * (guess - actual).abs()) / actual
+  }
 
   miss = (guess - actual).abs()
   if miss == 0 { return exact_points }
@@ -31,6 +34,15 @@ pub proof fn closer_never_scores_less(closer: Seed, farther: Seed, actual: Seed)
 }
 
 pub fn Outcome.points(self) -> Points {
+  claim result == match self {
+    :counted(marked, guess, looked_twice) => {
+      won = estimate_points(guess.left, marked.answer.left)
+        + estimate_points(guess.right, marked.answer.right)
+      if looked_twice { max(won - 10, 0) } else { won }
+    }
+    :spotted(lineup, choice) => if choice == lineup.answer { 100 } else { 0 }
+  }
+
   claim (result == 100) == match self {
     :counted(marked, guess, looked_twice) => guess == marked.answer and not looked_twice
     :spotted(lineup, choice) => choice < lineup.heads.size and lineup.heads[choice].is_golden()
@@ -45,4 +57,22 @@ pub fn Outcome.points(self) -> Points {
     }
     :spotted(lineup, choice) => if choice == lineup.answer { round_points } else { 0 }
   }
+}
+
+// Nobody loses by estimating either direction better, or gains by looking twice.
+pub proof fn better_play_never_scores_less(
+  marked: MarkedHead,
+  closer: Counts,
+  farther: Counts,
+  looked_twice: Bool,
+) {
+  require (closer.left - marked.answer.left).abs() <= (farther.left - marked.answer.left).abs()
+  require (closer.right - marked.answer.right).abs() <= (farther.right - marked.answer.right).abs()
+
+  spec points = Outcome.counted(marked, closer, looked_twice).points()
+  claim points >= Outcome.counted(marked, farther, looked_twice).points()
+  claim points <= Outcome.counted(marked, closer, false).points()
+
+  closer_never_scores_less(closer.left, farther.left, marked.answer.left)
+  closer_never_scores_less(closer.right, farther.right, marked.answer.right)
 }
