@@ -62,8 +62,8 @@ test "the answers differ from field to field" {
 }
 
 test field_after {
-  7, 1               => 8
-  7, last_field - 1  => 6
-  1, last_field - 1  => last_field
-  last_field, 1      => 1
+  7, 1              => 8
+  7, last_field - 1 => 6
+  1, last_field - 1 => last_field
+  last_field, 1     => 1
 }

@@ -70,8 +70,17 @@ fn Head.sweep(self, from: Seed, to: Seed) -> Angle {
 
 // This is the law of cosines, for a triangle with sides of √a and √b.
 fn third_side(a: Seed, b: Seed, between: Angle) -> u16 {
-  squared = F64(a + b) - 2.0 * F64(a * b).sqrt() * radians(between).cos()
+  squared = F64(a + b) - 2.0 * F64(a * b).sqrt() * cosine(between)
   u16((1000.0 * squared.sqrt()).round().to_int_clamped(0, 65_535))
+}
+
+// The prover can't follow `cos`, so this spells out its range. A test shows that no angle leaves
+// it.
+fn cosine(angle: Angle) -> F64 {
+  claim -1.0 <= result <= 1.0
+
+  value = radians(angle).cos()
+  if -1.0 <= value <= 1.0 { value } else { 1.0 }
 }
 
 fn reversed(angle: Angle) -> Angle { (full_turn - angle) % full_turn }
@@ -91,4 +100,34 @@ pub proof fn mirroring_flips_pairs(head: Head, from: Seed, to: Seed) {
   claim head.mirrored().distance(from, to) == head.distance(from, to)
   claim (head.mirrored().side(from, to) == :left) == (head.side(from, to) == :right)
   claim (head.mirrored().side(from, to) == :right) == (head.side(from, to) == :left)
+}
+
+// This lets a search for close neighbors stop early.
+pub proof fn far_out_is_far_away(head: Head, from: Seed, to: Seed) {
+  require radius(to) > radius(from) + 1.5
+  claim head.distance(from, to) >= 1500
+
+  // The two are nearest when they're in line with the center.
+  spec root = F64(from * to).sqrt()
+  prove (root - radius(from) * radius(to)).abs() <= 1e-6
+  prove F64(from + to) - 2.0 * root >= 2.2499
+  turning_only_adds(F64(from + to), root, cosine(shorter_way(head.sweep(from, to))))
+}
+
+proof fn turning_only_adds(sum: F64, root: F64, cos: F64) {
+  require 0.0 <= sum <= 2000.0, 0.0 <= root <= 1001.0, -1.0 <= cos <= 1.0
+  require sum - 2.0 * root >= 2.2499
+  claim 1499.9 <= 1000.0 * (sum - 2.0 * root * cos).sqrt() <= 65_000.0
+
+  prove 2.2498 <= sum - 2.0 * root * cos <= 4100.0
+}
+
+pub proof fn radius_grows(inner: Seed, outer: Seed) {
+  require inner <= outer
+  claim radius(inner) <= radius(outer)
+}
+
+// This is why a pair of seeds only has to be measured from the inner one.
+pub proof fn distance_is_mutual(head: Head, from: Seed, to: Seed) {
+  claim head.distance(from, to) == head.distance(to, from)
 }

@@ -36,3 +36,7 @@ test "the widest distance in the largest head fits" {
   // This is √999 + √1000.
   expect Head { turn: half_turn, seeds: most_seeds }.distance(999, 1000) == 63_230
 }
+
+test "spelling out the cosine's range changes no angle's cosine" {
+  for angle in 0..full_turn { expect cosine(angle) == radians(angle).cos() }
+}

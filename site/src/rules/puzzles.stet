@@ -1,6 +1,6 @@
 // The two kinds of question. Only this file can make one, and it can only make a fair one.
 import ./head { Head, degree, golden_angle }
-import ./packing { squeezed_count }
+import ./packing { squeezed_count, truly_squeezed }
 import ./rings { Ring }
 import ./spirals { Counts }
 
@@ -16,6 +16,7 @@ pub type MarkedHead {
 
 pub fn mark(head: Head, ring: Ring) -> MarkedHead? {
   claim (result is none) == (spirals.count(head, ring) is none)
+  claim if result is some(marked) { marked.head == head and marked.ring == ring }
 
   MarkedHead { head, ring, answer: try spirals.count(head, ring) }
 }
@@ -37,6 +38,14 @@ pub type Lineup { pub readonly heads: List<Head>, pub readonly answer: Size }
   claim every at in 0..@heads.size { at == @answer or is_fair_decoy(@heads[at]) }
 
 pub fn line_up(heads: [Head]) -> Lineup? {
+  spec is_fair = any golden in 0..heads.size {
+    heads[golden].is_golden()
+      and every at in 0..heads.size { at == golden or is_fair_decoy(heads[at]) }
+  }
+
+  claim (result is not none) == is_fair
+  claim if result is some(lineup) { lineup.heads == heads }
+
   answer = try heads.find_where(head => head.is_golden())
   for at, head in heads {
     if at != answer and not is_fair_decoy(head) { return none }
@@ -47,6 +56,9 @@ pub fn line_up(heads: [Head]) -> Lineup? {
 
 // A decoy is wrong by a degree at most, and it shows: a fifth or more of its seeds are squeezed.
 pub fn is_fair_decoy(head: Head) -> Bool {
+  spec is_near = 136_508 <= head.turn <= 138_508 or 221_492 <= head.turn <= 223_492
+  claim result == (is_near and not head.is_golden() and 5 * truly_squeezed(head) >= head.seeds)
+
   0 < (head.growth_angle() - golden_angle).abs() <= degree
     and 5 * squeezed_count(head) >= head.seeds
 }
