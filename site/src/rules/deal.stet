@@ -53,6 +53,8 @@ pub fn field_after(played: Field, steps: Int) -> Field {
 }
 
 pub fn puzzle(field: Field, round: Round) -> Puzzle {
+  claim (result is :counting(_)) == (round <= 6)
+
   var rng = random.stream(field, round)
   match level(round) {
     :counting(turns, inner, outer) =>

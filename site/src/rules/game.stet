@@ -17,11 +17,37 @@ pub type Game {
 }
   // Each round is scored exactly once, and the game doesn't end early.
   claim @outcomes.size == if @phase is :revealed | :finished { @round } else { @round - 1 }
-  claim if @phase == :finished { @round == rounds }
+  claim if @phase == :finished { @round == 10 }
+  // What's asked and what's scored are the field's own puzzles, in order.
+  claim @puzzle == deal.puzzle(@field, @round)
+  claim every at in 0..@outcomes.size {
+    at < 10 and asked(@outcomes[at]) == deal.puzzle(@field, at + 1)
+  }
+  // No round can get stuck, or be charged for a second look before its first.
+  claim if @puzzle is :spotting(_) { @phase is not :waiting | :glimpsing }
+  claim if @phase == :waiting { not @looked_twice }
+
+spec fn asked(outcome: Outcome) -> Puzzle {
+  match outcome {
+    :counted(marked, _, _) => :counting(marked)
+    :spotted(lineup, _) => :spotting(lineup)
+  }
+}
 
 pub fn Game.new(field: Field) -> Game {
+  claim result.field == field and result.round == 1 and result.is_untouched()
+
   puzzle = deal.puzzle(field, 1)
   Game { field, phase: first_phase(puzzle), puzzle }
+}
+
+// The round is as it was dealt.
+spec fn Game.is_untouched(self) -> Bool {
+  not @looked_twice and @phase == if @puzzle is :counting(_) { :waiting } else { :answering }
+}
+
+spec fn Game.is_in_round_of(self, other: Game) -> Bool {
+  @field == other.field and @round == other.round
 }
 
 fn first_phase(puzzle: Puzzle) -> Phase {
@@ -31,16 +57,35 @@ fn first_phase(puzzle: Puzzle) -> Phase {
   }
 }
 
-pub fn Game.score(self) -> Int { @outcomes.sum(outcome => outcome.points()) }
+pub fn Game.score(self) -> Int {
+  claim 0 <= result <= 100 * @outcomes.size <= 1000
+
+  @outcomes.sum(outcome => outcome.points())
+}
 
 // How this round went, once it has been answered.
-pub fn Game.outcome(self) -> Outcome? { @outcomes.get(@round - 1) }
+pub fn Game.outcome(self) -> Outcome? {
+  claim (result is not none) == (@phase is :revealed | :finished)
+  claim if result is some(outcome) { asked(outcome) == @puzzle }
+
+  @outcomes.get(@round - 1)
+}
 
 pub fn Game.can_look_again(self) -> Bool {
   @puzzle is :counting(_) and @phase == :answering and not @looked_twice
 }
 
 pub fn Game.open_flower(edit self) {
+  spec is_first_look = old @phase == :waiting
+  spec is_second_look =
+    old @phase == :answering and old @puzzle is :counting(_) and not old @looked_twice
+  claim @is_in_round_of(old self) and @outcomes == old @outcomes
+  claim if is_first_look or is_second_look {
+    @phase == :glimpsing and @looked_twice == is_second_look
+  } else {
+    identical(self, old self)
+  }
+
   if @can_look_again() {
     @looked_twice = true
     @phase = :glimpsing
@@ -50,11 +95,20 @@ pub fn Game.open_flower(edit self) {
 }
 
 pub fn Game.close_flower(edit self) {
+  claim @is_in_round_of(old self) and @outcomes == old @outcomes
+  claim @looked_twice == old @looked_twice
+  claim @phase == if old @phase == :glimpsing { :answering } else { old @phase }
+
   if @phase == :glimpsing { @phase = :answering }
 }
 
 pub fn Game.estimate(edit self, guess: Counts) {
-  claim if old @phase != :answering { identical(self, old self) }
+  claim @is_in_round_of(old self)
+  claim if old @phase == :answering and old @puzzle is :counting(marked) {
+    @outcomes == old @outcomes + [:counted(marked, guess, old @looked_twice)]
+  } else {
+    identical(self, old self)
+  }
 
   if @phase == :answering and @puzzle is :counting(marked) {
     @outcomes.push(:counted(marked, guess, @looked_twice))
@@ -63,7 +117,14 @@ pub fn Game.estimate(edit self, guess: Counts) {
 }
 
 pub fn Game.choose(edit self, choice: Size) {
-  claim if old @phase != :answering { identical(self, old self) }
+  claim @is_in_round_of(old self)
+  claim if old @phase == :answering
+      and old @puzzle is :spotting(lineup)
+      and choice < lineup.heads.size {
+    @outcomes == old @outcomes + [:spotted(lineup, choice)]
+  } else {
+    identical(self, old self)
+  }
 
   if @phase == :answering and @puzzle is :spotting(lineup) and choice < lineup.heads.size {
     @outcomes.push(:spotted(lineup, choice))
@@ -72,7 +133,14 @@ pub fn Game.choose(edit self, choice: Size) {
 }
 
 pub fn Game.advance(edit self) {
-  claim @outcomes == old @outcomes
+  claim @outcomes == old @outcomes and @field == old @field
+  claim if old @phase != :revealed {
+    identical(self, old self)
+  } else if old @round == 10 {
+    @phase == :finished
+  } else {
+    @round == old @round + 1 and @is_untouched()
+  }
 
   if @phase != :revealed { return }
   if @round == rounds {
