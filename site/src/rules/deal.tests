@@ -1,5 +1,5 @@
 import ./head { Side }
-import ./ruler { check_by_ruler }
+import ./ruler { check_by_ruler, squeezed_seeds }
 import ./spirals { Counts }
 
 // This covers every head and ring that any field can ask about, apart from its tumbling.
@@ -48,6 +48,43 @@ test "no field asks for the same counts twice" {
   }
 
   expect pairs.size == 6
+}
+
+test "no two counting levels could ever share a pair of counts" {
+  var asked_in = Map<(Int, Int), Round>()
+  for round in 1..=6 {
+    :counting(turns, inner, outer) = level(round) else panic("it's a counting round")
+    for turn in turns {
+      for ring in inner..=outer {
+        counts = puzzles.mark(head_around(ring, turn), ring)?.answer else continue
+        pair = (min(counts.left, counts.right), max(counts.left, counts.right))
+        expect asked_in.get_or_insert(pair, round) == round
+      }
+    }
+  }
+}
+
+test "any field's flowers, as they're tumbled, agree with a ruler" (field: Field, round: Round) {
+  match puzzle(field, round) {
+    :counting(marked) => check_by_ruler(marked.head, marked.ring, marked.answer)
+    :spotting(dealt) => {
+      expect Set.of(dealt.heads.map(head => head.growth_angle())).size == dealt.heads.size
+      for at, head in dealt.heads {
+        // A head of another size would give itself away.
+        expect head.seeds == dealt.heads[0].seeds
+        squeezed = squeezed_seeds(head).size
+        expect if at == dealt.answer { squeezed == 0 } else { 5 * squeezed >= head.seeds }
+      }
+    }
+  }
+}
+
+test "the last lineup's decoys are less squeezed than the first's" {
+  field = each(1..=5)
+  (:spotting(first), :spotting(last)) =
+    (puzzle(field, 7), puzzle(field, 10)) else panic("they're lineups")
+  expect first.heads.filter_map(head => packing.tightest_squeeze(head)).all(it => it < 1100)
+  expect last.heads.filter_map(head => packing.tightest_squeeze(head)).all(it => it >= 1330)
 }
 
 test "the answers differ from field to field" {
