@@ -23,7 +23,7 @@ pub type Game {
   claim every at in 0..@outcomes.size {
     at < 10 and asked(@outcomes[at]) == deal.puzzle(@field, at + 1)
   }
-  // No round can get stuck, or be charged for a second look before its first.
+  // A lineup has no glimpse, and a first look is free.
   claim if @puzzle is :spotting(_) { @phase is not :waiting | :glimpsing }
   claim if @phase == :waiting { not @looked_twice }
 

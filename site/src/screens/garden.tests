@@ -100,6 +100,45 @@ test "only a better score in a timed game replaces the best" {
   expect tab.stored(:local, "best-score") == "{after}"
 }
 
+test "the timer can't be switched during a game, and switching it afterward sets no best score" {
+  tab = open_tab("/?field=7")
+  tab.click("No timer")
+  tab.click("Play")
+  always(() => not tab.is_visible("No timer"), () => count_all_flowers(tab))
+  expect not tab.is_visible("No timer")
+  pick_flowers(tab, ["C", "A", "A", "D"])
+  expect tab.is_visible("No timer")
+  tab.click("No timer")
+  expect tab.texts(css(".points")) == ["1000 of 1000 points"]
+  expect tab.stored(:local, "best-score") is none
+}
+
+test "of two games that are played at once, the better one is kept" {
+  (better, worse) = (start_game(), start_game())
+  count_all_flowers(better)
+  count_all_flowers(worse)
+  pick_flowers(better, ["C", "A", "A", "A"])
+  pick_flowers(worse, ["A", "B", "B", "A"])
+  expect worse.texts(css(".points")) == ["600 of 1000 points · Your best against the timer is 900"]
+  expect better.stored(:local, "best-score") == "900"
+}
+
+test "a best score that can't be read is replaced" {
+  tab = open_tab("/?field=7")
+  tab.store(:local, "best-score", "daisy")
+  tab.reload()
+  tab.click("Play")
+  count_all_flowers(tab)
+  pick_flowers(tab, ["C", "A", "A", "A"])
+  expect tab.stored(:local, "best-score") == "900"
+}
+
+test "each rank begins at its own score" {
+  expect [0, 399, 400, 649].map(total => rank(total))
+    == ["Seedling", "Seedling", "Gardener", "Gardener"]
+  expect [650, 849, 850].map(total => rank(total)) == ["Botanist", "Botanist", "Golden eye"]
+}
+
 test "a game still ends when its score can't be saved" {
   tab = start_game()
   tab.set_storage_full(true)
