@@ -63,6 +63,35 @@ pub fn expect_ring(tab: BrowserTab, head: Head, ring: Int) {
   }
 }
 
+// The sketch is a spiral that starts at 64% of the ring's radius, and crosses it straight up.
+pub fn expect_sketch(tab: BrowserTab, head: Head, ring: Int) {
+  radius = F64(ring) / 10.0 * scale(head)
+  for side in Side.all {
+    stroke = shapes(tab, ".sketch.{side.name} path:first-child")[0]
+    expect (apart(stroke[0], (0.0, 0.0)) / radius).is_near(0.64, 0.01)
+    expect stroke.any(spot => apart(spot, (0.0, -radius)) < 0.1 * radius)
+  }
+}
+
+// The arms of the family in focus are numbered from 1, clockwise along the ring from the top.
+pub fn expect_numbers(tab: BrowserTab, marked: MarkedHead, arms: Int) {
+  expect tab.texts(css(".arm-number")) == List.filled_by(arms, at => "{at + 1}")
+  var last_bearing = -1.0
+  for number in 1..=arms {
+    moved = attribute_of(tab, ".arm-number:nth-child({arms + number})", "transform")
+    [x, y] = moved["translate(".size..moved.size - 1].split(' ')
+        .list()
+        .filter_map(it => it.to_float()) else {
+      panic("it's moved to a point")
+    }
+
+    expect (10.0 * x.hypot(y) / scale(marked.head)).is_near(F64(marked.ring), 1.0)
+    bearing = x.atan2(-y).to_degrees().floor_mod(360.0)
+    expect bearing > last_bearing
+    last_bearing = bearing
+  }
+}
+
 // Each arm joins seeds of its own family, and crosses the ring on its own side by a link that no
 // other arm has.
 pub fn expect_arms(tab: BrowserTab, marked: MarkedHead, side: Side, arms: Int) {

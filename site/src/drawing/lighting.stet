@@ -19,6 +19,14 @@ pub fn complete(counts: Counts, focus: Side?) -> Lighting {
 
 // Each step lights one more arm, and says how long to hold it.
 pub fn steps(counts: Counts) -> List<(Lighting, Duration)> {
+  claim result.size == counts.left + counts.right
+  claim every at in 0..result.size {
+    lit = result[at].0
+    lit.left == min(at + 1, counts.left)
+      and lit.left + lit.right == at + 1
+      and lit.focus == if lit.right == 0 { Side.left } else { Side.right }
+  }
+
   lefts = List.filled_by(
     counts.left,
     at => (Lighting { left: at + 1, focus: :left }, hold(at + 1, counts.left)),
@@ -37,3 +45,6 @@ pub fn steps(counts: Counts) -> List<(Lighting, Duration)> {
 fn hold(lit: Size, count: Size) -> Duration {
   if lit == count { 900ms } else { min(200ms, 2400ms / count) }
 }
+
+expect steps(Counts { left: 2, right: 3 }).map(((lit, _)) => (lit.left, lit.right))
+  == [(1, 0), (2, 0), (2, 1), (2, 2), (2, 3)]

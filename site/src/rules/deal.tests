@@ -98,6 +98,16 @@ test "the answers differ from field to field" {
   expect places.size == 3
 }
 
+test "the golden head can't be told by how it's rotated or mirrored" {
+  var goldens = List<Head>()
+  for field in 1..=20 {
+    if puzzle(field, 7) is :spotting(dealt) { goldens.push(dealt.heads[dealt.answer]) }
+  }
+
+  expect Set.of(goldens.map(head => head.rotation)).size == 20
+  expect Set.of(goldens.map(head => head.turn)).size == 2
+}
+
 test field_after {
   7, 1              => 8
   7, last_field - 1 => 6

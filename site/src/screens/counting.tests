@@ -1,5 +1,5 @@
 import test_tabs { css, open_tab, wait }
-import ../picture { expect_arms, expect_ring, expect_seeds }
+import ../picture { expect_arms, expect_ring, expect_seeds, expect_sketch }
 import ../rules/deal
 import ../rules/head { Side }
 import ../rules/ruler { check_by_ruler }
@@ -15,6 +15,26 @@ test "the seeds show for six seconds, and not before or after" {
   expect tab.is_visible(css(".seeds"))
   wait(600ms)
   expect not tab.is_visible(css(".seeds")) and tab.is_focused("Arms curving left")
+}
+
+test "the bar shows the time that's left" {
+  tab = start_game()
+  tab.click("Open the flower")
+  wait(2050ms)
+  expect tab.attribute(css("progress"), "max") == "6000" and tab.value(css("progress")) == "4000"
+}
+
+test "no arm or count shows until the estimate is in, even after a round has been colored in" {
+  tab = start_game()
+  for round in 1..=3 {
+    expect tab.count(css(".family, .count")) == 0
+    glimpse(tab)
+    expect tab.count(css(".family, .count")) == 0
+    estimate(tab, 20, 20)
+    tab.click("Skip")
+    expect tab.count(css(".family, .count")) == 4
+    if round < 3 { tab.click("Next round") }
+  }
 }
 
 test "with no timer, the flower waits to be closed" {
@@ -68,6 +88,7 @@ test "the head and the ring that are glimpsed are the ones that are counted" {
 
     tab.click("I’ve seen enough")
     expect_ring(tab, marked.head, marked.ring)
+    expect_sketch(tab, marked.head, marked.ring)
     estimate(tab, 20, 20)
     expect_ring(tab, marked.head, marked.ring)
     tab.click("Skip")

@@ -147,6 +147,11 @@ test "a game still ends when its score can't be saved" {
   expect tab.texts(css("h2, .points strong")) == ["Golden eye", "1000 of 1000 points"]
 }
 
+test "a link names its field, from the first to the last" {
+  field = each(1, 99_999)
+  expect open_tab("/?field={field}").is_visible("This link deals the flowers of field {field}.")
+}
+
 test "a link with a broken field number still starts a game" {
   tab = open_tab("/?field={each("", "0", "-3", "100000", "daisy")}")
   tab.click("Play")

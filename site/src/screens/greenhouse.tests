@@ -1,7 +1,8 @@
 import test_tabs { BrowserTab, css, open_tab, wait }
-import ../picture { expect_arms, expect_ring, expect_seeds }
+import ../picture { expect_arms, expect_ring, expect_seeds, outlined_seeds }
 import ../rules/head { Head }
 import ../rules/puzzles
+import ../rules/ruler
 import ../player { runs_clockwise, shapes_in, start_game }
 
 with test_tabs
@@ -53,6 +54,16 @@ test "the head and the ring on show are the ones that the controls describe" {
   }
 }
 
+test "the smallest and the largest heads can be grown, at both ends of the angles" {
+  (whole, fraction, angle) = each(("20", "0", "20.000°"), ("179", "999", "179.999°"))
+  seeds = each(50, 1000)
+  tab = open_greenhouse()
+  tab.type("Whole degrees", whole)
+  tab.type("Thousandths of a degree", fraction)
+  tab.type("Number of seeds", "{seeds}")
+  expect tab.texts(css(".angle")) == [angle] and shapes_in(tab, css(".glints")) == seeds
+}
+
 test "the clear rings are visited in turn, starting from an unclear one" {
   tab = open_greenhouse()
   tab.type("Size of the ring", "88")
@@ -74,6 +85,14 @@ test "spokes squeeze their seeds, and have no clear ring" {
   expect shapes_in(tab, css(".squeezed")) == 448
   tab.click("Next clear ring")
   expect tab.is_visible("This head has no clear ring. Try another angle.")
+}
+
+test "a near miss has just its squeezed seeds marked" {
+  tab = open_greenhouse()
+  tab.click("Near miss")
+  tab.click("Squeezed")
+  head = Head { turn: 137_300, seeds: 450 }
+  expect outlined_seeds(tab, ".squeezed", head) == ruler.squeezed_seeds(head)
 }
 
 test "the ring stays inside a head that shrinks" {

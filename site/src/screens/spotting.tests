@@ -24,7 +24,7 @@ test "each lineup shows the heads that were dealt, and marks just their squeezed
     expect tab.count(css(".suspect")) == lineup.heads.size
     for at, head in lineup.heads { expect_seeds(tab, ".suspect:nth-child({at + 1})", head) }
     tab.click(css(".suspect:nth-child({lineup.answer + 1}) button"))
-    expect tab.texts(css(".points")) == ["100 points"]
+    expect tab.texts(css("h2, .points")) == ["That’s the golden one!", "100 points"]
     for at, head in lineup.heads {
       expect outlined_seeds(tab, ".suspect:nth-child({at + 1}) .squeezed", head)
         == ruler.squeezed_seeds(head)

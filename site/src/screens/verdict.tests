@@ -1,4 +1,7 @@
 import test_tabs { css, wait }
+import ../picture { expect_numbers }
+import ../rules/deal
+import ../rules/puzzles
 import ../player { coordinates, count_flower, estimate, glimpse, start_game }
 
 with test_tabs
@@ -37,6 +40,22 @@ test "skipping stops the count, and then either family can be studied" {
     wait(1s)
     expect (tab.count(css(".left .arm")), tab.count(css(".right .arm"))) == (left, right)
   }
+}
+
+test "the arms are numbered where they cross the ring" {
+  :counting(marked) = deal.puzzle(7, 1) else panic("it's a counting round")
+  tab = start_game()
+  count_flower(tab, 21, 13)
+  for (choice, arms) in [("Left arms", 21), ("Right arms", 13)] {
+    tab.click(choice)
+    expect_numbers(tab, marked, arms)
+  }
+}
+
+test "a mirrored head's lesson gives the angle that it grew at" {
+  head = Head { turn: 99_502, seeds: 400 }.mirrored()
+  marked = puzzles.mark(head, 150) else panic("the ring is clear")
+  expect lesson(marked).starts_with("This oddity grew at 99.5°.")
 }
 
 test "an arm fills in just the seeds that its line runs through" {
