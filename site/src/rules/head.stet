@@ -118,8 +118,6 @@ proof fn turning_only_adds(sum: F64, root: F64, cos: F64) {
   require 0.0 <= sum <= 2000.0, 0.0 <= root <= 1001.0, -1.0 <= cos <= 1.0
   require sum - 2.0 * root >= 2.2499
   claim 1499.9 <= 1000.0 * (sum - 2.0 * root * cos).sqrt() <= 65_000.0
-
-  prove 2.2498 <= sum - 2.0 * root * cos <= 4100.0
 }
 
 pub proof fn radius_grows(inner: Seed, outer: Seed) {

@@ -13,7 +13,6 @@ pub fn squeezed_seeds(head: Head) -> List<Bool> {
   var is_squeezed = List.filled(head.seeds, false)
   pairs = squeezed_pairs(head)
   for done, (seed, other) in pairs {
-    invariant is_squeezed.size == head.seeds
     invariant every at in 0..head.seeds {
       is_squeezed[at] == any pair in pairs[..done] { pair.0 == at + 1 or pair.1 == at + 1 }
     }
@@ -61,6 +60,7 @@ fn squeezed_pairs(head: Head) -> List<(Seed, Seed)> {
 
   var pairs = List<(Seed, Seed)>()
   for seed in 1..=head.seeds {
+    // Every pair whose inner seed comes earlier has been found.
     invariant every inner: Seed {
       every outer: Seed {
         pairs.has((inner, outer)) == (inner < seed and is_squeezed_pair(head, inner, outer))

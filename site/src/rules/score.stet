@@ -72,7 +72,4 @@ pub proof fn better_play_never_scores_less(
   spec points = Outcome.counted(marked, closer, looked_twice).points()
   claim points >= Outcome.counted(marked, farther, looked_twice).points()
   claim points <= Outcome.counted(marked, closer, false).points()
-
-  closer_never_scores_less(closer.left, farther.left, marked.answer.left)
-  closer_never_scores_less(closer.right, farther.right, marked.answer.right)
 }
