@@ -2,10 +2,10 @@
 
 A game of ten rounds. In the first six, a sunflower opens for six seconds, and you estimate how many arms curve left and right where they cross a white ring. The arms then color themselves in, one by one. In the last four, you pick the head that grew at the golden angle from among some near misses.
 
-- Each direction is worth up to 50 points, which fall to nothing when you're off by half. A second look costs 10. A lineup is worth 100 or nothing.
+- An exact count is worth 50 points for its direction. A near miss gets 45 × (1 − 2 × miss ÷ count), rounded down, which falls to nothing when you're off by half. A second look costs 10, or all that you won if that's less. A lineup is worth 100 or nothing.
 - **No timer** keeps a flower open until you close it. The browser keeps your best timed score, but not a game in progress.
-- **Challenge a friend** copies a link that deals the same ten rounds.
-- The **Greenhouse** grows a head at any angle from 20° to 180°, for you to count, rotate and mirror.
+- **Challenge a friend** copies a link that deals the same ten rounds, or shows it if the browser won't copy. **Play a new field** deals any field but the one just played.
+- The **Greenhouse** grows a head at any angle from 20° to just under 180°, for you to count, rotate and mirror.
 
 It's HTML and SVG, written in Stet, whose pages are experimental. It has only been tried in Chromium.
 
@@ -21,31 +21,52 @@ It's HTML and SVG, written in Stet, whose pages are experimental. It has only be
 
 ## The rules that it keeps
 
-Seed n lies √n units from the center. It's on a ring if its center is at most one unit inside the line, and neighbors are about 1.8 units apart. Angles are kept to a thousandth of a degree, so the golden angle is 137.508°.
+Seed n lies √n units from the center, and neighbors are about 1.8 units apart. Distances are kept to a thousandth of a unit, and angles to a thousandth of a degree, so the golden angle is 137.508°. A seed is *on a ring* if its center is on the line or at most one unit inside it. It's *squeezed* if it's under 1.5 units from another.
+
+A ring has L arms left and R right when all of these hold, and otherwise it has no count and is never used:
+
+1. For every seed n on it, the two nearest seeds farther out are n + L, on its left, and n + R, on its right.
+2. Every other seed farther out is over 15% farther away than both.
+3. Both of those steps lean at least 12° from running straight out, or they'd look like spokes. Exactly, neither gains over 0.978 of its length in radius.
+4. The ring is at least two units inside the outermost seed.
+5. It has at least as many seeds inside it as either count, so that every arm crosses it.
 
 ### Proved
 
-- **Counts are whole numbers that come from nearest neighbors.** If a ring has L arms left and R right, then for every seed n on it, the two nearest seeds farther out are n + L, on its left, and n + R, on its right.
-- **A ring with a close rival is never used.** For each of those seeds, every other seed farther out is over 15% farther away than both. A counting puzzle can only hold such a ring, with those counts as its answer.
+- **A ring is counted just when those five rules hold,** for every head and ring, and is refused just when they don't. A counting puzzle can only hold such a ring, with those counts as its answer.
 - **Rotating a head keeps its counts, and mirroring swaps them,** for every head, ring and angle. Neither changes whether a ring can be used.
-- **A lineup has exactly one golden head, which is its answer.** The others are wrong by a degree at most, and a fifth or more of their seeds were found to be squeezed. Finding those is only tested.
-- **Scoring is fair.** A closer estimate never scores less. A round gives 100 just for the golden head, or for both exact counts after one look. A game has one result for each round that's been answered, and can't end before the tenth.
+- **The squeezed seeds are found,** all of them and no others.
+- **A lineup has exactly one golden head, which is its answer.** The others are wrong by a degree at most, and a fifth or more of their seeds are squeezed. Any heads that meet this are accepted as a lineup.
+- **A round's points are as given above.** A closer estimate never scores less, and a second look never scores more. A round gives 100 just for the golden head, or for both exact counts after one look.
+- **A game asks its field's ten puzzles in order,** six to count and then four lineups. An answer that's given in turn is recorded once, against the puzzle that was asked, and a move that's out of turn does nothing. A counting round allows one second look, which no other round pays for. The game ends after the tenth round and no sooner, with 0 to 1000 points.
+- **The plan for coloring lights one more arm at each step,** the left ones first, and ends at the two counts.
+
+### Where the proofs stop
+
+- They take the formula for the distance between two seeds as given, since the prover can't follow a cosine. Which side one seed is on is proved from the turn between them.
+- What they say of a game assumes that its rounds get dealt. The dealer searches for a fair puzzle, and it's checked at run time that it found one. If it hadn't, the move would fail, and nothing unfair would be asked.
+- They end at the rules. None says what a screen draws, or which move a button makes.
 
 ### Only tested
 
-- The formulas for how far one seed is from another, and on which side, which the proofs take as given, and that any ring is clear at all. Every angle and ring that can be dealt is counted again from plain coordinates, by code that shares no geometry with the game's.
-- That every round can be dealt, and that a golden head has no squeezed seeds.
-- The points for a near miss, the timer, the best score and the links.
-- All that's drawn. The page tests read back the figures, the number of arms and the way that they curve.
+- **Distances,** against plain coordinates. Code that shares no geometry with the game's also counts every angle and ring that can be dealt, and agrees on which rings are refused at angles all round the circle.
+- **The deal.** Every level has fair puzzles, every answer is within the sliders' reach, no two rounds of a game share their counts, and a golden head has no squeezed seeds.
+- **That what's shown is what's scored.** The page tests measure each seed, ring and arm in the picture against the puzzle that was dealt, in all ten rounds, and do the same on the first screen and in the greenhouse. No answer shows before the player has given theirs.
+- **The total score, the timer, the best score and the links.** A new game is a new field. The step from one field to another is proved never to stay put.
+- **A refused copy,** with a fake in place of the clipboard, since a test can't make the browser refuse.
+
+Nothing checks the colors, or which arrow stands beside each direction.
 
 ## The code
 
 | In site/src | What it has |
 |-|-|
-| rules/ | Heads, counting, dealing, scoring and the game's phases, with all of the claims |
+| rules/ | Heads, counting, dealing, scoring and the game's phases, with nearly all of the claims |
 | play.stet, specimen.stet | The state of the game and of the greenhouse |
+| sharing.stet | The clipboard, behind a port that tests can fake |
 | drawing/ | The flower and what's drawn over it, in SVG |
 | screens/ | Each screen, with its styles and page tests |
+| rules/ruler.tests, picture.tests | The tests' own ways to count a head and to measure its picture |
 
 The page uses Stet's look, icons, tabs and toasts. It leaves three parts that might have fitted:
 
