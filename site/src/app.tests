@@ -1,8 +1,8 @@
-import test_tabs { css, open_blank_tab, open_tab, wait }
+import test_tabs { BrowserTab, css, open_blank_tab, open_tab, wait }
 import ./picture { expect_arms, expect_ring, expect_seeds }
 import ./rules/head { Head }
 import ./rules/puzzles
-import ./player { count_all_flowers, count_flower, pick_flowers }
+import ./player { count_all_flowers, count_flower, pick_flowers, start_game }
 
 with test_tabs
 
@@ -62,4 +62,22 @@ test "on a phone, a new round starts with its whole flower in view" {
   tab.click("Next round")
   tab.click("Open the flower")
   expect tab.bounding_box(css(".flower")).y >= 0.0
+}
+
+// Whether all of the seeds are inside a window of this height.
+fn is_head_in_view(tab: BrowserTab, height: Int) -> Bool {
+  disk = tab.bounding_box(css(".disk"))
+  disk.y >= 0.0 and disk.y + disk.height <= F64(height)
+}
+
+test "on a phone that's held sideways, the head is in view to be glimpsed and sketched" {
+  set_time_limit(120s)
+  (width, height) = each((667, 331), (844, 340))
+  tab = start_game()
+  tab.resize(width, height)
+  tab.click("Open the flower")
+  expect is_head_in_view(tab, height)
+  wait(7s)
+  tab.click("Arms curving right: increase")
+  expect is_head_in_view(tab, height)
 }
