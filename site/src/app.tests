@@ -81,3 +81,27 @@ test "on a phone that's held sideways, the head is in view to be glimpsed and sk
   tab.click("Arms curving right: increase")
   expect is_head_in_view(tab, height)
 }
+
+// The sizes lie on both sides of each of the style sheet's breaks. The shortest is a laptop's
+// window at 400% zoom.
+test "in a window of any shape, the head is in view for each look and while it's colored in" {
+  set_time_limit(120s)
+  width = each(320, 540, 550, 800, 810, 1280)
+  tab = start_game()
+  for height in [180, 330, 430, 540, 550, 800] {
+    tab.resize(width, height)
+    for (button, done) in [
+      ("Open the flower", "I’ve seen enough"),
+      ("Look again (−10)", "I’ve seen enough"),
+      ("Count the arms", "Skip"),
+    ] {
+      tab.click(button)
+      wait(600ms)
+      expect is_head_in_view(tab, height)
+      tab.click(done)
+    }
+
+    expect not tab.overflows_horizontally(css("html"))
+    tab.click("Next round")
+  }
+}
