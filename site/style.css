@@ -65,5 +65,12 @@ button.primary:hover { background: #ffd35c }
   .panel { gap: 0.8rem }
   .panel h2 { font-size: 1.5rem }
   .scene { grid-template-columns: minmax(0, 32rem); gap: 0.5rem }
-  .scene .flower { max-height: max(16rem, 44dvh) }
+  .scene .flower { max-height: min(max(16rem, 44dvh), 100dvh) }
+}
+
+/* In a short window, the flower stays in sight while the controls scroll beside it. */
+@media (height < 34rem) and (min-width: 34rem) {
+  .scene { grid-template-columns: min(100dvh, 100% - 20rem) minmax(0, 26rem); gap: 1rem; align-items: start }
+  .scene > :first-child { position: sticky; top: 0 }
+  .scene .flower { max-height: none }
 }

@@ -82,7 +82,7 @@ test "on a phone that's held sideways, the head is in view to be glimpsed and sk
   expect is_head_in_view(tab, height)
 }
 
-// The sizes lie on both sides of each of the style sheet's breaks. The shortest is a laptop's
+// The sizes lie on both sides of each break in the scene's layout. The shortest is a laptop's
 // window at 400% zoom.
 test "in a window of any shape, the head is in view for each look and while it's colored in" {
   set_time_limit(120s)

@@ -34,8 +34,8 @@ pub view Paints() {
 }
 
 // The petals and the bare disk. The children are drawn on the disk.
-pub view Flower(head: Head, label: Str, children: view()) {
-  <svg class="flower" viewBox="-1420 -1420 2840 2840" role="img" aria-label={label}>
+pub view Flower(head: Head, label: Str, children: view(), ...svg) {
+  <svg class="flower" viewBox="-1420 -1420 2840 2840" role="img" aria-label={label} ...>
     <g transform="rotate({degrees(head.rotation)})"><Petals/></g>
     <circle class="disk" r={disk_radius + 15.0}/>
     children()

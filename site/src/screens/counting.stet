@@ -24,10 +24,18 @@ table flower_label(phase: Phase) -> Str {
 
 pub view Counting(playing: Game, marked: MarkedHead) {
   live outlines = seed_shapes.outlines(marked.head)
+  live phase = playing.phase
   has_samples = playing.round <= rounds_with_samples
 
+  // In a small window, reaching the button that opens the flower scrolls the flower away.
+  task show_flower {
+    restart on @phase
+
+    if @phase is :glimpsing | :revealed { Window.scroll_into_view("flower") }
+  }
+
   <div class="scene">
-    <Flower head={marked.head} label={flower_label(playing.phase)}>
+    <Flower id="flower" head={marked.head} label={flower_label(playing.phase)}>
       <Bud is_shut={playing.phase is :waiting | :answering}>
         <Seeds head={marked.head} outlines={@outlines}/>
         if has_samples and playing.phase == :glimpsing { <SampleArms marked={marked}/> }
