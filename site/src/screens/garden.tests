@@ -100,6 +100,15 @@ test "only a better score in a timed game replaces the best" {
   expect tab.stored(:local, "best-score") == "{after}"
 }
 
+test "the best score is kept for someone who leaves without seeing the garden" {
+  tab = start_game()
+  count_all_flowers(tab)
+  pick_flowers(tab, ["C", "A", "A"])
+  tab.click("Flower D")
+  tab.reload()
+  expect tab.stored(:local, "best-score") == "1000"
+}
+
 test "the timer can't be switched during a game, and switching it afterward sets no best score" {
   tab = open_tab("/?field=7")
   tab.click("No timer")
