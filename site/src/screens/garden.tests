@@ -109,6 +109,28 @@ test "the best score is kept for someone who leaves without seeing the garden" {
   expect tab.stored(:local, "best-score") == "1000"
 }
 
+// The page can be closed at any moment, so this holds after every step.
+test "what's saved is always the best timed game that has had all ten answers" {
+  set_time_limit(120s)
+  (before, is_timed) = (each(0, 850, 1000), each(true, false))
+  (picks, score) = each((["C", "A", "A", "A"], 900), (["A", "B", "A", "D"], 800))
+  tab = open_tab("/?field=7")
+  tab.store(:local, "best-score", "{before}")
+  if not is_timed { tab.click("No timer") }
+  tab.click("Play")
+  always(
+    () => {
+      is_over = tab.count(css(".done")) == 10 or tab.is_visible(css(".garden"))
+      best = if is_over and is_timed { max(before, score) } else { before }
+      tab.stored(:local, "best-score") == "{best}"
+    },
+    () => {
+      count_all_flowers(tab)
+      pick_flowers(tab, picks)
+    },
+  )
+}
+
 test "the timer can't be switched during a game, and switching it afterward sets no best score" {
   tab = open_tab("/?field=7")
   tab.click("No timer")
