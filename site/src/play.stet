@@ -87,13 +87,14 @@ pub fn show_arms(answer: Counts, focus: Side?) {
 
 pub fn choose(choice: Size) {
   if edit @current is some(playing) { playing.choose(choice) }
+
+  // The player may leave as soon as the last answer is in.
+  if @is_timed and @current?.final_score() is some(score) {
+    @record.change(best => best = max(best, score))
+  }
 }
 
 pub fn advance() {
   if edit @current is some(playing) { playing.advance() }
   @guess = first_guess
-  if @is_timed and @current is some(played) and played.phase == :finished {
-    score = played.score()
-    @record.change(best => best = max(best, score))
-  }
 }

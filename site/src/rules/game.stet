@@ -63,6 +63,14 @@ pub fn Game.score(self) -> Int {
   @outcomes.sum(outcome => outcome.points())
 }
 
+// The score, once no answer is left to give.
+pub fn Game.final_score(self) -> Int? {
+  claim (result is not none) == (@round == 10 and @phase is :revealed | :finished)
+  claim if result is some(score) { score == @score() }
+
+  if @outcomes.size == rounds { @score() } else { none }
+}
+
 // How this round went, once it has been answered.
 pub fn Game.outcome(self) -> Outcome? {
   claim (result is not none) == (@phase is :revealed | :finished)
