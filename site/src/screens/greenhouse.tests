@@ -105,6 +105,18 @@ test "the ring stays inside a head that shrinks" {
   expect tab.texts(css(".count")) == ["13", "21"]
 }
 
+test "flicking to the greenhouse and back doesn't stop a glimpse's clock" {
+  tab = start_game()
+  tab.click("Open the flower")
+  for _ in 1..=70 {
+    wait(90ms)
+    tab.click("Greenhouse")
+    tab.click("Field")
+  }
+
+  expect tab.is_visible("How many arms?")
+}
+
 test "a visit to the greenhouse pauses a glimpse, and doesn't renew it" {
   tab = start_game()
   tab.click("Open the flower")
