@@ -58,6 +58,29 @@ test "neither a double press nor a hidden window wastes the glimpse" {
   expect tab.is_visible("Look!")
 }
 
+type Milliseconds = Int where 40 <= it <= 900
+type Absence = greenhouse | hidden_window
+
+// The player watches for a while, is away for a while, and goes round the list again and again.
+test "however a glimpse is broken up, the flower is on show for six seconds in all" (
+  breaks: [(Milliseconds, Absence, Milliseconds); 3],
+) {
+  set_time_limit(120s)
+  tab = start_game()
+  tab.click("Open the flower")
+  var watched = 0
+  while watched < 6000 {
+    for (watching, absence, away) in breaks {
+      wait(Duration.from_ms(watching))
+      watched += watching
+      expect tab.is_visible(css(".seeds")) == (watched < 6000)
+      if absence == :greenhouse { tab.click("Greenhouse") } else { tab.hide() }
+      wait(Duration.from_ms(away))
+      if absence == :greenhouse { tab.click("Field") } else { tab.show() }
+    }
+  }
+}
+
 test "only the first two flowers have a sample of each arm traced" {
   tab = start_game()
   for samples in [2, 2, 0] {
