@@ -46,15 +46,20 @@ pub fn close_flower() {
   if edit @current is some(playing) { playing.close_flower() }
 }
 
-// The open flower runs this, so a glimpse is only used up while it can be seen.
+// The open flower runs this, so a glimpse is only used up while it can be seen. It goes by the
+// clock, since a tick can come late or be cut short.
 pub fn time_glimpse() {
+  began = Clock.monotonic() - @looked_for
+  on_exit(() => catch_up(began))
   while @looked_for < glimpse_time {
-    await sleep(tick)
-    if Window.is_visible() { @looked_for += tick }
+    await sleep(min(tick, glimpse_time - @looked_for))
+    catch_up(began)
   }
 
   if @is_timed { close_flower() }
 }
+
+fn catch_up(began: MonotonicTime) { @looked_for = min(Clock.monotonic() - began, glimpse_time) }
 
 pub fn set_guess(side: Side, arms: Int) {
   allowed = arms.clamp(lowest_guess, highest_guess)

@@ -1,4 +1,5 @@
 // A round in which the player glimpses a head, and estimates its arms.
+import tab
 import ../drawing/bud { Bud, Sketch }
 import ../drawing/flower { Flower, Seeds }
 import ../drawing/overlays { MarkedRing, SampleArms, Spirals }
@@ -88,7 +89,11 @@ view Waiting(has_samples: Bool) {
 }
 
 view Glimpsing() {
-  task keep_time { await play.time_glimpse() }
+  task keep_time {
+    run while tab.visible
+
+    await play.time_glimpse()
+  }
 
   <h2>"Look!"</h2>
   <p>"Follow the rows outward, as they cross the ring."</p>

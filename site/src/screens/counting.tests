@@ -58,10 +58,10 @@ test "neither a double press nor a hidden window wastes the glimpse" {
   expect tab.is_visible("Look!")
 }
 
-type Milliseconds = Int where 40 <= it <= 900
+type Milliseconds = Int where 1 <= it <= 1999
 type Absence = greenhouse | hidden_window
 
-// The player watches for a while, is away for a while, and goes round the list again and again.
+// The player watches for a while, is away for a while, and comes back.
 test "however a glimpse is broken up, the flower is on show for six seconds in all" (
   breaks: [(Milliseconds, Absence, Milliseconds); 3],
 ) {
@@ -69,16 +69,18 @@ test "however a glimpse is broken up, the flower is on show for six seconds in a
   tab = start_game()
   tab.click("Open the flower")
   var watched = 0
-  while watched < 6000 {
-    for (watching, absence, away) in breaks {
-      wait(Duration.from_ms(watching))
-      watched += watching
-      expect tab.is_visible(css(".seeds")) == (watched < 6000)
-      if absence == :greenhouse { tab.click("Greenhouse") } else { tab.hide() }
-      wait(Duration.from_ms(away))
-      if absence == :greenhouse { tab.click("Field") } else { tab.show() }
-    }
+  for (watching, absence, away) in breaks {
+    wait(Duration.from_ms(watching))
+    watched += watching
+    if absence == :greenhouse { tab.click("Greenhouse") } else { tab.hide() }
+    wait(Duration.from_ms(away))
+    if absence == :greenhouse { tab.click("Field") } else { tab.show() }
   }
+
+  wait(Duration.from_ms(5999 - watched))
+  expect tab.is_visible(css(".seeds"))
+  wait(1ms)
+  expect not tab.is_visible(css(".seeds"))
 }
 
 test "only the first two flowers have a sample of each arm traced" {
