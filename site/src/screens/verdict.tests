@@ -32,6 +32,17 @@ test "the cost of a second look is explained" {
   expect tab.texts(css(".points")) == ["90 points, after 10 off for a second look"]
 }
 
+test "a second look that took the only two points isn't said to have taken ten" {
+  tab = start_game()
+  glimpse(tab)
+  tab.click("Look again (−10)")
+  wait(7s)
+  estimate(tab, 11, 40)
+  wait(10s)
+  expect tab.texts(css(".note, .points"))
+    == ["You said 11 · +2", "You said 40 · +0", "0 points, after 2 off for a second look"]
+}
+
 test "skipping stops the count, and then either family can be studied" {
   tab = start_game()
   count_flower(tab, 21, 13)
