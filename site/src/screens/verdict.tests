@@ -1,4 +1,4 @@
-import test_tabs { css, wait }
+import test_tabs { BrowserTab, css, wait }
 import ../picture { expect_numbers }
 import ../rules/deal
 import ../rules/puzzles
@@ -41,6 +41,31 @@ test "a second look that took the only two points isn't said to have taken ten" 
   wait(10s)
   expect tab.texts(css(".note, .points"))
     == ["You said 11 · +2", "You said 40 · +0", "0 points, after 2 off for a second look"]
+}
+
+// Larger guesses win nothing in field 7's first round.
+type Guess = Int where 2 <= it <= 32
+
+fn numbers_in(tab: BrowserTab, selector: Str) -> List<Int> {
+  tab.texts(css(selector)).join(" ").words().list().filter_map(word => word.to_int())
+}
+
+test "the figures of any verdict add up" (left: Guess, right: Guess, looks_twice: Bool) {
+  set_time_limit(120s)
+  tab = start_game()
+  glimpse(tab)
+  if looks_twice {
+    tab.click("Look again (−10)")
+    wait(7s)
+  }
+
+  estimate(tab, left, right)
+  tab.click("Skip")
+  [_, left_points, _, right_points] = numbers_in(tab, ".note") else panic("each note has two")
+  kept_and_lost = numbers_in(tab, ".points")
+  expect kept_and_lost.size == if looks_twice { 2 } else { 1 }
+  expect kept_and_lost.sum() == left_points + right_points
+  expect numbers_in(tab, ".score") == [kept_and_lost[0]]
 }
 
 test "skipping stops the count, and then either family can be studied" {
