@@ -2,7 +2,7 @@
 import ../play
 import ../rules/head { Head, Side, degrees }
 import ../rules/puzzles { MarkedHead }
-import ../rules/score { estimate_points, second_look_cost }
+import ../rules/score { estimate_points }
 import ../rules/spirals { Counts }
 import ./tally { ArmChooser, Tally }
 
@@ -26,17 +26,24 @@ pub view Verdict(marked: MarkedHead, guess: Counts, looked_twice: Bool, points: 
     <ArmChooser focus={play.lit.focus} on.choose={play.show_arms(marked.answer, value)}/>
     <p class="points">
       <strong>{points.with_noun("point", "points")}</strong>
-      if looked_twice { ", after {second_look_cost} off for a second look" }
+      if looked_twice {
+        ", after {won(guess, marked.answer) - points} off for a second look"
+      }
     </p>
     <p class="lesson">{lesson(marked)}</p>
     <button class="primary" autofocus on.click={play.advance()}>"Next round"</button>
   }
 }
 
+// The points for both directions, before any are taken off.
+fn won(guess: Counts, answer: Counts) -> Int {
+  estimate_points(guess.left, answer.left) + estimate_points(guess.right, answer.right)
+}
+
 fn headline(guess: Counts, answer: Counts) -> Text {
   if guess == answer { return "Exactly right!" }
   if guess == answer.swapped() { return "Right numbers, wrong way round" }
-  match estimate_points(guess.left, answer.left) + estimate_points(guess.right, answer.right) {
+  match won(guess, answer) {
     75..=100 => "A sharp eye"
     45..=74 => "In the neighborhood"
     else => "That one fooled you"
