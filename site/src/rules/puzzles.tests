@@ -19,3 +19,9 @@ test "a decoy can't be wildly wrong, or pack as well as the golden head" {
   expect line_up([off_by(0), off_by(1000)]) is not none
   expect line_up([off_by(0), off_by(each(1001, -30, -800))]) is none
 }
+
+test "a golden head alone isn't a lineup" { expect line_up([off_by(0)]) is none }
+
+test "a lineup's golden head can't be told by its size" {
+  expect line_up([Head { ..off_by(0), seeds: 100 }, off_by(600), off_by(-400)]) is none
+}
