@@ -54,6 +54,9 @@ pub fn field_after(played: Field, steps: Int) -> Field {
 
 pub fn puzzle(field: Field, round: Round) -> Puzzle {
   claim (result is :counting(_)) == (round <= 6)
+  claim if result is :spotting(dealt) {
+    dealt.heads.size == if round <= 8 { 3 } else { 4 }
+  }
 
   var rng = random.stream(field, round)
   match level(round) {

@@ -36,6 +36,8 @@ pub type Lineup { pub readonly heads: List<Head>, pub readonly answer: Size }
   claim @answer < @heads.size
   claim every at in 0..@heads.size { @heads[at].is_golden() == (at == @answer) }
   claim every at in 0..@heads.size { at == @answer or is_fair_decoy(@heads[at]) }
+  // There's a choice to make, and no head stands out by its size.
+  claim @heads.size >= 2 and every head in @heads { head.seeds == @heads[0].seeds }
 
 pub fn line_up(heads: [Head]) -> Lineup? {
   spec is_fair = any golden in 0..heads.size {
@@ -43,7 +45,8 @@ pub fn line_up(heads: [Head]) -> Lineup? {
       and every at in 0..heads.size { at == golden or is_fair_decoy(heads[at]) }
   }
 
-  claim (result is not none) == is_fair
+  spec is_a_choice = heads.size >= 2 and every head in heads { head.seeds == heads[0].seeds }
+  claim (result is not none) == (is_fair and is_a_choice)
   claim if result is some(lineup) { lineup.heads == heads }
 
   answer = try heads.find_where(head => head.is_golden())
