@@ -92,6 +92,7 @@ fn lineup(edit rng: Rng, size: Size, seeds: Seed, tightest: u16, loosest: u16) -
     if suits(decoy, tightest, loosest) { heads.push(decoy) }
   }
 
+  if heads.size != size { panic("every level has enough decoys that suit it") }
   rng.shuffle(edit heads)
   puzzles.line_up(heads) else panic("one head is golden, and the others are fair decoys")
 }

@@ -49,6 +49,7 @@ pub fn line_up(heads: [Head]) -> Lineup? {
   claim (result is not none) == (is_fair and is_a_choice)
   claim if result is some(lineup) { lineup.heads == heads }
 
+  if heads.size < 2 or heads.any(head => head.seeds != heads[0].seeds) { return none }
   answer = try heads.find_where(head => head.is_golden())
   for at, head in heads {
     if at != answer and not is_fair_decoy(head) { return none }
