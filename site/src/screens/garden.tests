@@ -154,9 +154,9 @@ test "of two games that are played at once, the better one is kept" {
   expect better.stored(:local, "best-score") == "900"
 }
 
-test "a best score that can't be read is replaced" {
+test "a best score that can't be read, or that no game could give, is replaced" {
   tab = open_tab("/?field=7")
-  tab.store(:local, "best-score", "daisy")
+  tab.store(:local, "best-score", each("daisy", "-1", "1001", "99999"))
   tab.reload()
   tab.click("Play")
   count_all_flowers(tab)
