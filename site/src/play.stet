@@ -2,7 +2,7 @@
 import storage
 import ./drawing/lighting { Lighting }
 import ./rules/deal { Field, highest_guess, last_field, lowest_guess }
-import ./rules/game { Game }
+import ./rules/game { Game, Total }
 import ./rules/head { Side }
 import ./rules/spirals { Counts }
 
@@ -20,7 +20,7 @@ pub var guess = first_guess
 pub var looked_for = 0s
 pub var lit = Lighting {}
 
-live record = storage.slot("best-score", 0)
+live record = storage.slot<Total>("best-score", 0)
 pub live best_score = @record.value
 
 pub fn set_timed(timed: Bool) { @is_timed = timed }

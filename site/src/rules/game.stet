@@ -1,8 +1,12 @@
 // One game, from its first round to its last. A move that's out of turn does nothing.
 import ./deal { Field, Round, rounds }
 import ./puzzles { Puzzle }
-import ./score { Outcome }
+import ./score { Outcome, round_points }
 import ./spirals { Counts }
+
+pub const top_score = rounds * round_points
+
+pub type Total = Int where 0 <= it <= top_score
 
 // A spotting round has no glimpse, so it begins at `answering`.
 pub type Phase = waiting | glimpsing | answering | revealed | finished
@@ -57,14 +61,14 @@ fn first_phase(puzzle: Puzzle) -> Phase {
   }
 }
 
-pub fn Game.score(self) -> Int {
+pub fn Game.score(self) -> Total {
   claim 0 <= result <= 100 * @outcomes.size <= 1000
 
   @outcomes.sum(outcome => outcome.points())
 }
 
 // The score, once no answer is left to give.
-pub fn Game.final_score(self) -> Int? {
+pub fn Game.final_score(self) -> Total? {
   claim (result is not none) == (@round == 10 and @phase is :revealed | :finished)
   claim if result is some(score) { score == @score() }
 

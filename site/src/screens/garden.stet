@@ -3,13 +3,11 @@ import browser
 import widgets/toasts
 import ../drawing/plant { Plant }
 import ../play
-import ../rules/deal { Field, rounds }
-import ../rules/game { Game }
-import ../rules/score { Outcome, round_points }
+import ../rules/deal { Field }
+import ../rules/game { Game, top_score }
+import ../rules/score { Outcome }
 import ../sharing { Sharing }
 import ./timer_switch { TimerSwitch }
-
-const top_score = rounds * round_points
 
 table rank(total: Int) -> Str {
   0..=399   => "Seedling"
