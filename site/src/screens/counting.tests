@@ -137,6 +137,16 @@ test "the sketch has the guessed number of arms, curving the way that they're na
   expect runs_clockwise(tab, css(".sketch.right path:first-child")) == true
 }
 
+// An arrow starts upward and turns through one arc, whose fifth number is 1 if that's clockwise.
+test "each direction's arrow bends its own way, and its slider has its own tint" {
+  (side, sweep) = each(("left", "0"), ("right", "1"))
+  tab = start_game()
+  glimpse(tab)
+  expect tab.texts(css(".tint-{side} .direction.{side}")) == ["Curving {side}"]
+  expect tab.count(css(".tint-{side} [aria-label='Arms curving {side}']")) == 1
+  expect tab.count(css(".direction.{side} path[d*='v-7a4 4 0 0 {sweep}']")) == 1
+}
+
 test "the buttons stop at the ends of a slider" {
   tab = start_game()
   glimpse(tab)
