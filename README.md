@@ -3,7 +3,8 @@
 A game of ten rounds. In the first six, a sunflower opens for six seconds, and you estimate how many arms curve left and right where they cross a white ring. The arms then color themselves in, one by one. In the last four, you pick the head that grew at the golden angle from among some near misses.
 
 - An exact count is worth 50 points for its direction. A near miss gets 45 × (1 − 2 × miss ÷ count), rounded down, which falls to nothing when you're off by half. A second look costs 10, or all that you won if that's less. A lineup is worth 100 or nothing.
-- **No timer** keeps a flower open until you close it. The browser keeps your best timed score, but not a game in progress.
+- A flower's six seconds only run while it's on show, and not while you're in the greenhouse or another tab.
+- **No timer** keeps a flower open until you close it. The browser keeps your best timed score from the moment of the tenth answer, but not a game in progress.
 - **Challenge a friend** copies a link that deals the same ten rounds, or shows it if the browser won't copy. **Play a new field** deals any field but the one just played.
 - The **Greenhouse** grows a head at any angle from 20° to just under 180°, for you to count, rotate and mirror.
 
@@ -16,7 +17,10 @@ It's HTML and SVG, written in Stet, whose pages are experimental. It has only be
 
 ## Open questions about the spec
 
-- **Which "two families" mustn't be almost equally prominent?** We take it to mean one that's counted and a rival that isn't. The left and right families may be as prominent as each other, since that's where a head is easiest to read.
+- **Which "two families" mustn't be almost equally prominent?** We take it to mean one that's counted and a rival that isn't. The left and right families may be as prominent as each other, since that's where a head is easiest to read. In fact they're within 15% of each other on every ring that's dealt. To keep them 15% apart as well would leave no ring to deal, so the other reading needs a margin nearer 5%.
+- **Should the greenhouse be as strict as the game?** Both follow the five rules below, which only look outward from the ring. On every ring that's dealt, a rival family's steps across the line average at least 19% longer. On some of the greenhouse's smallest rings that's only 6%, as at 94.327° with 50 seeds. And at the rim it counts a few rings that it would refuse on a larger head, where the rival has grown. We've found no wrong count in either case. The alternative is to refuse those rings.
+- **Should a game survive a reload?** Today it's lost without warning, even in round 10. It could be saved, or the page could ask before it's left.
+- **Which games should count?** A linked field can be replayed for a best score once its answers are known, and a challenge doesn't say if its score was made with no timer. The alternative is to count only a field's first game, and to label untimed scores.
 - **Which way is left?** An arm curves left if it bends counterclockwise as you follow it out from the center.
 
 ## The rules that it keeps
@@ -36,15 +40,16 @@ A ring has L arms left and R right when all of these hold, and otherwise it has 
 - **A ring is counted just when those five rules hold,** for every head and ring, and is refused just when they don't. A counting puzzle can only hold such a ring, with those counts as its answer.
 - **Rotating a head keeps its counts, and mirroring swaps them,** for every head, ring and angle. Neither changes whether a ring can be used.
 - **The squeezed seeds are found,** all of them and no others.
-- **A lineup has exactly one golden head, which is its answer.** The others are wrong by a degree at most, and a fifth or more of their seeds are squeezed. Any heads that meet this are accepted as a lineup.
+- **A lineup has exactly one golden head, which is its answer.** There's at least one other, and all have the same number of seeds. The others are wrong by a degree at most, and a fifth or more of their seeds are squeezed. Any heads that meet this are accepted as a lineup.
 - **A round's points are as given above.** A closer estimate never scores less, and a second look never scores more. A round gives 100 just for the golden head, or for both exact counts after one look.
 - **A game asks its field's ten puzzles in order,** six to count and then four lineups. An answer that's given in turn is recorded once, against the puzzle that was asked, and a move that's out of turn does nothing. A counting round allows one second look, which no other round pays for. The game ends after the tenth round and no sooner, with 0 to 1000 points.
+- **The score is the sum of the rounds' points,** and is 1000 only if every round gave 100. It's final just when the tenth answer is in.
 - **The plan for coloring lights one more arm at each step,** the left ones first, and ends at the two counts.
 
 ### Where the proofs stop
 
 - They take the formula for the distance between two seeds as given, since the prover can't follow a cosine. Which side one seed is on is proved from the turn between them.
-- What they say of a game assumes that its rounds get dealt. The dealer searches for a fair puzzle, and it's checked at run time that it found one. If it hadn't, the move would fail, and nothing unfair would be asked.
+- What they say of a game assumes that its rounds get dealt. The dealer searches for a fair puzzle, and it's checked at run time that it found one, with three heads in rounds 7 and 8 and four after that. If it hadn't, the move would fail, and nothing unfair would be asked.
 - They end at the rules. None says what a screen draws, or which move a button makes.
 
 ### Only tested
@@ -52,10 +57,12 @@ A ring has L arms left and R right when all of these hold, and otherwise it has 
 - **Distances,** against plain coordinates. Code that shares no geometry with the game's also counts every angle and ring that can be dealt, and agrees on which rings are refused at angles all round the circle.
 - **The deal.** Every level has fair puzzles, every answer is within the sliders' reach, no two rounds of a game share their counts, and a golden head has no squeezed seeds.
 - **That what's shown is what's scored.** The page tests measure each seed, ring and arm in the picture against the puzzle that was dealt, in all ten rounds, and do the same on the first screen and in the greenhouse. No answer shows before the player has given theirs.
-- **The total score, the timer, the best score and the links.** A new game is a new field. The step from one field to another is proved never to stay put.
+- **The timer, the best score and the links.** A glimpse lasts six seconds in all, however it's broken up. The saved best is checked after every step of a game. A new game is a new field. The step from one field to another is proved never to stay put.
+- **That the head is in view** for each look and while it's colored in, in windows from 320 × 180 to 1280 × 800.
+- **That a verdict's figures add up,** and that each direction has its own arrow.
 - **A refused copy,** with a fake in place of the clipboard, since a test can't make the browser refuse.
 
-Nothing checks the colors, or which arrow stands beside each direction.
+No test sees the colors themselves.
 
 ## The code
 

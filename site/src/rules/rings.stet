@@ -11,7 +11,7 @@ const outermost = 290
 // those seeds to their outer neighbors then straddle the line, where the player is looking.
 const reach = 10
 
-// A ring stays this many tenths inside the rim, so that its seeds have all of their neighbors.
+// A ring stays this many tenths inside the rim, so that its seeds have neighbors farther out.
 const rim_margin = 20
 
 // The lowest and the highest number of the seeds that are on a ring.

@@ -68,7 +68,6 @@ view Suspect(head: Head, letter: Str, is_revealed: Bool, is_chosen: Bool, on.cho
   live outlines = seed_shapes.outlines(head)
 
   <div class="suspect" class.golden={is_revealed and head.is_golden()} class.chosen={is_chosen}>
-    // under it.
     <button
       class="plain"
       aria-label="Flower {letter}"
