@@ -58,7 +58,7 @@ A ring has L arms left and R right when all of these hold, and otherwise it has 
 - **The deal.** Every level has fair puzzles, every answer is within the sliders' reach, no two rounds of a game share their counts, and a golden head has no squeezed seeds.
 - **That what's shown is what's scored.** The page tests measure each seed, ring and arm in the picture against the puzzle that was dealt, in all ten rounds, and do the same on the first screen and in the greenhouse. No answer shows before the player has given theirs.
 - **The timer, the best score and the links.** A glimpse lasts six seconds in all, however it's broken up. The saved best is checked after every step of a game. A new game is a new field. The step from one field to another is proved never to stay put.
-- **That the head is in view** for each look and while it's colored in, in windows from 320 × 180 to 1280 × 800.
+- **That the head is in view** for each look and while it's colored in, in 36 sizes of window, from 320 × 180 to 1280 × 800.
 - **That a verdict's figures add up,** and that each direction has its own arrow.
 - **A refused copy,** with a fake in place of the clipboard, since a test can't make the browser refuse.
 

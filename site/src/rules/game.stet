@@ -64,8 +64,11 @@ fn first_phase(puzzle: Puzzle) -> Phase {
 pub fn Game.score(self) -> Total {
   claim result == @outcomes.sum(outcome => outcome.points())
   claim 0 <= result <= 100 * @outcomes.size <= 1000
+
   // A perfect score can't hide a round that dropped a point.
-  claim if result == 1000 { every outcome in @outcomes { outcome.points() == 100 } }
+  claim if result == 1000 {
+    every outcome in @outcomes { outcome.points() == 100 }
+  }
 
   @outcomes.sum(outcome => outcome.points())
 }
