@@ -4,8 +4,10 @@ A game of ten rounds. In the first six, a sunflower opens for six seconds, and y
 
 - An exact count is worth 50 points for its direction. A near miss gets 45 × (1 − 2 × miss ÷ count), rounded down, which falls to nothing when you're off by half. A second look costs 10, or all that you won if that's less. A lineup is worth 100 or nothing.
 - A flower's six seconds only run while it's on show, and not while you're in the greenhouse or another tab.
-- **No timer** keeps a flower open until you close it. The browser keeps your best timed score from the moment of the tenth answer, but not a game in progress.
-- **Challenge a friend** copies a link that deals the same ten rounds, or shows it if the browser won't copy. **Play a new field** deals any field but the one just played.
+- **No timer** keeps a flower open until you close it. A game keeps the setting that it began with, whatever the switch says later.
+- The browser keeps your best timed score from the moment of the tenth answer. A replayed field may still set it, since it's only your own. A game with no timer never does.
+- **Carry on** takes up a game after a reload, [as set out below](#a-kept-game).
+- **Challenge a friend** copies your score and a link that deals the same ten rounds, or shows them if the browser won't copy. It says "with no timer" if the game was played that way. **Play a new field** deals any field but the one just played.
 - The **Greenhouse** grows a head at any angle from 20° to just under 180°, for you to count, rotate and mirror.
 
 It's HTML and SVG, written in Stet, whose pages are experimental. It has only been tried in Chromium.
@@ -15,15 +17,9 @@ It's HTML and SVG, written in Stet, whose pages are experimental. It has only be
     stet prove          # proves the claims
     stet release        # writes the site to site/dist
 
-## Open questions about the spec
-
-- **Which "two families" mustn't be almost equally prominent?** We take it to mean one that's counted and a rival that isn't. The left and right families may be as prominent as each other, since that's where a head is easiest to read. In fact they're within 15% of each other on every ring that's dealt. To keep them 15% apart as well would leave no ring to deal, so the other reading needs a margin nearer 5%.
-- **Should the greenhouse be as strict as the game?** Both follow the five rules below, which only look outward from the ring. On every ring that's dealt, a rival family's steps across the line average at least 19% longer. On some of the greenhouse's smallest rings that's only 6%, as at 94.327° with 50 seeds. And at the rim it counts a few rings that it would refuse on a larger head, where the rival has grown. We've found no wrong count in either case. The alternative is to refuse those rings.
-- **Should a game survive a reload?** Today it's lost without warning, even in round 10. It could be saved, or the page could ask before it's left.
-- **Which games should count?** A linked field can be replayed for a best score once its answers are known, and a challenge doesn't say if its score was made with no timer. The alternative is to count only a field's first game, and to label untimed scores.
-- **Which way is left?** An arm curves left if it bends counterclockwise as you follow it out from the center.
-
 ## The rules that it keeps
+
+### Counting
 
 Seed n lies √n units from the center, and neighbors are about 1.8 units apart. Distances are kept to a thousandth of a unit, and angles to a thousandth of a degree, so the golden angle is 137.508°. A seed is *on a ring* if its center is on the line or at most one unit inside it. It's *squeezed* if it's under 1.5 units from another.
 
@@ -34,6 +30,23 @@ A ring has L arms left and R right when all of these hold, and otherwise it has 
 3. Both of those steps lean at least 12° from running straight out, or they'd look like spokes. Exactly, neither gains over 0.978 of its length in radius.
 4. The ring is at least two units inside the outermost seed.
 5. It has at least as many seeds inside it as either count, so that every arm crosses it.
+
+- Left is counterclockwise, going outward.
+- The two families that mustn't be almost equally prominent are a counted one and an uncounted rival. Left and right may be as prominent as each other.
+- The greenhouse keeps the same five rules as the game, and no stricter ones.
+- The ring is white, left arms are blue and right arms pink like their labels, and squeezed seeds are red.
+
+### A kept game
+
+The browser keeps the game after every move. **Carrying on never takes back an answer, changes the points, or gives more looks or more timed seconds than playing straight through.**
+
+- When there's a kept game, the first screen's main button is **Carry on**, beside the game's round and points. It returns to the same field and round, with the same answers, points and looks used. An answered round comes back at its result, fully colored in. A guess that wasn't submitted isn't kept.
+- A timed look that was under way is over, so you come back to the sliders with the flower shut. An untimed one is still open.
+- **Play** replaces the kept game, and the page says so. Merely opening a link to another field replaces nothing.
+- Once the garden has been reached, there's nothing to carry on.
+- One game is kept. With two tabs, each plays its own game undisturbed, and the one that moved last is kept. A timer that runs out isn't a move.
+- Kept data that's unreadable, or that no real play could have led to, counts as no game, and leaves the best score alone.
+- If the browser won't store a move, the game still plays. What was kept before is dropped, since carrying on from it would take that move back.
 
 ### Proved
 
