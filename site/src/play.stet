@@ -15,7 +15,7 @@ const tick = 100ms
 const shortest_glimpse = 500ms
 
 pub var current: Game? = none
-pub var is_timed = true
+pub var is_next_game_timed = true
 pub var guess = first_guess
 pub var looked_for = 0s
 pub var lit = Lighting {}
@@ -23,10 +23,10 @@ pub var lit = Lighting {}
 live record = storage.slot<Total>("best-score", 0)
 pub live best_score = @record.value
 
-pub fn set_timed(timed: Bool) { @is_timed = timed }
+pub fn set_timed(timed: Bool) { @is_next_game_timed = timed }
 
 pub fn start(field: Field?) {
-  @current = Game(field else new_field())
+  @current = Game(field else new_field(), @is_next_game_timed)
   @guess = first_guess
 }
 
@@ -56,7 +56,7 @@ pub fn time_glimpse() {
     catch_up(began)
   }
 
-  if @is_timed { close_flower() }
+  if @current?.is_timed == true { close_flower() }
 }
 
 fn catch_up(began: MonotonicTime) { @looked_for = min(Clock.monotonic() - began, glimpse_time) }
@@ -94,9 +94,7 @@ pub fn choose(choice: Size) {
   if edit @current is some(playing) { playing.choose(choice) }
 
   // The player may leave as soon as the last answer is in.
-  if @is_timed and @current?.final_score() is some(score) {
-    @record.change(best => best = max(best, score))
-  }
+  if @current?.timed_score() is some(score) { @record.change(best => best = max(best, score)) }
 }
 
 pub fn advance() {

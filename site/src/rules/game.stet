@@ -13,6 +13,7 @@ pub type Phase = waiting | glimpsing | answering | revealed | finished
 
 pub type Game {
   pub readonly field: Field,
+  pub readonly is_timed: Bool,
   pub readonly puzzle: Puzzle,
   pub readonly phase: Phase,
   pub readonly round: Round = 1,
@@ -38,11 +39,12 @@ spec fn asked(outcome: Outcome) -> Puzzle {
   }
 }
 
-pub fn Game.new(field: Field) -> Game {
-  claim result.field == field and result.round == 1 and result.is_untouched()
+pub fn Game.new(field: Field, is_timed: Bool) -> Game {
+  claim result.field == field and result.is_timed == is_timed
+  claim result.round == 1 and result.is_untouched()
 
   puzzle = deal.puzzle(field, 1)
-  Game { field, phase: first_phase(puzzle), puzzle }
+  Game { field, is_timed, phase: first_phase(puzzle), puzzle }
 }
 
 // The round is as it was dealt.
@@ -51,7 +53,7 @@ spec fn Game.is_untouched(self) -> Bool {
 }
 
 spec fn Game.is_in_round_of(self, other: Game) -> Bool {
-  @field == other.field and @round == other.round
+  @field == other.field and @is_timed == other.is_timed and @round == other.round
 }
 
 fn first_phase(puzzle: Puzzle) -> Phase {
@@ -79,6 +81,14 @@ pub fn Game.final_score(self) -> Total? {
   claim if result is some(score) { score == @score() }
 
   if @outcomes.size == rounds { @score() } else { none }
+}
+
+// The final score, if it's one that may stand as the player's best.
+pub fn Game.timed_score(self) -> Total? {
+  claim result == if @is_timed { @final_score() } else { none }
+
+  if not @is_timed { return none }
+  @final_score()
 }
 
 // How this round went, once it has been answered.
@@ -151,7 +161,7 @@ pub fn Game.choose(edit self, choice: Size) {
 }
 
 pub fn Game.advance(edit self) {
-  claim @outcomes == old @outcomes and @field == old @field
+  claim @outcomes == old @outcomes and @field == old @field and @is_timed == old @is_timed
   claim if old @phase != :revealed {
     identical(self, old self)
   } else if old @round == 10 {

@@ -52,8 +52,8 @@ pub view Counting(playing: Game, marked: MarkedHead) {
     </Flower>
     <div class="panel steady">
       match playing.phase {
-        :waiting => <Waiting has_samples={has_samples}/>
-        :glimpsing => <Glimpsing/>
+        :waiting => <Waiting has_samples={has_samples} is_timed={playing.is_timed}/>
+        :glimpsing => <Glimpsing is_timed={playing.is_timed}/>
         :answering => <Answering can_look_again={playing.can_look_again()}/>
         :revealed | :finished => {
           outcome = playing.outcome() else return
@@ -71,11 +71,11 @@ pub view Counting(playing: Game, marked: MarkedHead) {
   </div>
 }
 
-view Waiting(has_samples: Bool) {
+view Waiting(has_samples: Bool, is_timed: Bool) {
   <h2>"Keep your eye on the ring"</h2>
   <p>
     "Judge how many arms cross it each way. "
-    if play.is_timed {
+    if is_timed {
       "The flower stays open for {play.glimpse_time.ms() / 1000} seconds."
     } else {
       "The flower stays open until you close it."
@@ -88,7 +88,7 @@ view Waiting(has_samples: Bool) {
   <button class="primary" autofocus on.click={play.open_flower()}>"Open the flower"</button>
 }
 
-view Glimpsing() {
+view Glimpsing(is_timed: Bool) {
   task keep_time {
     run while tab.visible
 
@@ -100,7 +100,7 @@ view Glimpsing() {
   <div class="row">
     for side in Side.all { <Direction side={side}/> }
   </div>
-  if play.is_timed {
+  if is_timed {
     <progress
       aria-label="Time left"
       max={play.glimpse_time.ms()}

@@ -28,8 +28,9 @@ pub view Garden(played: Game) {
 
   fn copy_challenge() {
     link = "{window.location.origin}{window.location.pathname}?field={played.field}"
+    manner = if played.is_timed { "" } else { " with no timer" }
     challenge =
-      "I scored {played.score()} in Spirals in the Sunflower. Try the same flowers: {link}"
+      "I scored {played.score()}{manner} in Spirals in the Sunflower. Try the same flowers: {link}"
     if await Sharing.copy_text(challenge) is :copied {
       @uncopied = none
       toasts.show("Copied a link to these flowers.", kind: :success)

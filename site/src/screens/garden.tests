@@ -23,6 +23,23 @@ test "the garden shows each round, and shares a link to the same field" {
   expect tab.texts(css(".round, .score")) == ["Round 1 of 10", "0 points"]
 }
 
+test "a challenge says if its game had no timer, however the garden's switch is set" {
+  (is_timed, boast) = each((true, "I scored 900"), (false, "I scored 900 with no timer"))
+  tab = open_tab("/?field=7")
+  if not is_timed { tab.click("No timer") }
+  tab.click("Play")
+  count_all_flowers(tab)
+  pick_flowers(tab, ["C", "A", "A", "B"])
+  for _ in 1..=2 {
+    tab.set_clipboard("")
+    tab.click("Challenge a friend")
+    copied = tab.copied() else ""
+    expect copied.starts_with("{boast} in Spirals in the Sunflower. Try the same flowers: http")
+    expect copied.ends_with("/?field=7")
+    tab.click("No timer")
+  }
+}
+
 // Refuses the first time that it's asked.
 type BalkyClipboard { has_refused: Bool = false }
 

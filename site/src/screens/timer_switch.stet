@@ -1,4 +1,4 @@
-// This is only offered between games, so a game is timed either all the way through or not at all.
+// This sets the timer for the next game. One that has begun keeps its own setting.
 import ../play
 
 pub view TimerSwitch() {
@@ -6,7 +6,7 @@ pub view TimerSwitch() {
     <input
       type="checkbox"
       role="switch"
-      checked={not play.is_timed}
+      checked={not play.is_next_game_timed}
       on.change={play.set_timed(not checked)}
     />
     "No timer"
