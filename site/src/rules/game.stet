@@ -1,4 +1,5 @@
 // One game, from its first round to its last. A move that's out of turn does nothing.
+import json { Json }
 import ./deal { Field, Round, rounds }
 import ./puzzles { Puzzle }
 import ./score { Outcome, round_points }
@@ -10,6 +11,8 @@ pub type Total = Int where 0 <= it <= top_score
 
 // A spotting round has no glimpse, so it begins at `answering`.
 pub type Phase = waiting | glimpsing | answering | revealed | finished
+
+Phase is Json
 
 pub type Game {
   pub readonly field: Field,
