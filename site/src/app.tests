@@ -105,3 +105,18 @@ test "in a window of any shape, the head is in view for each look and while it's
     tab.click("Next round")
   }
 }
+
+test "on a small phone, Carry on fits, and returns to an open flower that's in view" {
+  set_time_limit(120s)
+  (width, height) = each((320, 330), (340, 560), (667, 331))
+  tab = open_tab("/?field=7")
+  tab.resize(width, height)
+  tab.click("No timer")
+  tab.click("Play")
+  tab.click("Open the flower")
+  tab.reload()
+  expect not tab.overflows_horizontally(css("html"))
+  tab.click("Carry on")
+  wait(600ms)
+  expect is_head_in_view(tab, height)
+}

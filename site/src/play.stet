@@ -1,6 +1,7 @@
 // The game that's being played, and the clocks that pace it.
 import storage
 import ./drawing/lighting { Lighting }
+import ./kept
 import ./rules/deal { Field, highest_guess, last_field, lowest_guess }
 import ./rules/game { Game, Total }
 import ./rules/head { Side }
@@ -28,6 +29,17 @@ pub fn set_timed(timed: Bool) { @is_next_game_timed = timed }
 pub fn start(field: Field?) {
   @current = Game(field else new_field(), @is_next_game_timed)
   @guess = first_guess
+  keep_game()
+}
+
+pub fn carry_on() {
+  @current = kept.load()
+  if @current?.outcome() is some(:counted(marked, _, _)) { show_arms(marked.answer, none) }
+}
+
+// Each of the player's moves ends with this.
+fn keep_game() {
+  if @current is some(playing) { kept.save(playing) }
 }
 
 // Any field but the one that has just been played.
@@ -39,11 +51,13 @@ fn new_field() -> Field {
 pub fn open_flower() {
   if edit @current is some(playing) { playing.open_flower() }
   @looked_for = 0s
+  keep_game()
 }
 
 pub fn close_flower() {
   if @looked_for < shortest_glimpse { return }
   if edit @current is some(playing) { playing.close_flower() }
+  keep_game()
 }
 
 // The open flower runs this, so a glimpse is only used up while it can be seen. It goes by the
@@ -72,6 +86,7 @@ pub fn set_guess(side: Side, arms: Int) {
 pub fn submit_guess() {
   if edit @current is some(playing) { playing.estimate(@guess) }
   if @current?.outcome() is some(:counted(marked, _, _)) { color_in(marked.answer) }
+  keep_game()
 }
 
 pub action color_in(answer: Counts) {
@@ -95,9 +110,11 @@ pub fn choose(choice: Size) {
 
   // The player may leave as soon as the last answer is in.
   if @current?.timed_score() is some(score) { @record.change(best => best = max(best, score)) }
+  keep_game()
 }
 
 pub fn advance() {
   if edit @current is some(playing) { playing.advance() }
   @guess = first_guess
+  keep_game()
 }

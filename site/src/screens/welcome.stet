@@ -4,8 +4,9 @@ import ../drawing/flower { Flower, Seeds }
 import ../drawing/lighting { Lighting }
 import ../drawing/overlays { Spirals }
 import ../drawing/seed_shapes
+import ../kept
 import ../play
-import ../rules/deal { Field }
+import ../rules/deal { Field, rounds }
 import ../rules/head { Head, golden_angle }
 import ../rules/puzzles
 import ./tally { Tally }
@@ -19,6 +20,7 @@ fn linked_field() -> Field? { Field.of(try router.query("field")?.to_int()) }
 pub view Welcome() {
   var lit = lighting.complete(example.answer, :left)
   live invitation = linked_field()
+  live kept_game = kept.load()
   live outlines = seed_shapes.outlines(example.head)
 
   task demonstrate {
@@ -47,7 +49,20 @@ pub view Welcome() {
           if side == :left { "counterclockwise" } else { "clockwise" }
         }
       </Tally>
-      <button class="primary" on.click={play.start(@invitation)}>"Play"</button>
+      if @kept_game is some(game) {
+        <div class="choices">
+          <button class="primary" aria-describedby="standing" on.click={play.carry_on()}>
+            "Carry on"
+          </button>
+          <p id="standing">
+            "Round {game.round} of {rounds} · {game.score().with_noun("point", "points")}"
+          </p>
+          <button aria-describedby="warning" on.click={play.start(@invitation)}>"Play"</button>
+          <p id="warning">"Starts a new game, which replaces the kept one."</p>
+        </div>
+      } else {
+        <button class="primary" on.click={play.start(@invitation)}>"Play"</button>
+      }
       <p>
         "Six flowers to count, and then four lineups in which only one grew at the golden angle."
       </p>

@@ -1,0 +1,5 @@
+/* Each button has what it leads to beside it. */
+.choices { display: grid; grid-template-columns: minmax(7rem, 2fr) 3fr; gap: 0.6rem 1rem; align-items: center }
+.choices button { min-height: 2.9rem; font-size: 1rem }
+#standing { color: var(--foreground); font-weight: 600 }
+#warning { font-size: 0.875rem }
