@@ -1,14 +1,32 @@
 // The one game that the browser keeps, which every tab shares.
+import page
 import storage
+import widgets/toasts
 import ./rules/game { Game }
 import ./rules/keeping { KeptGame }
 
 const key = "kept-game"
 
-live slot = storage.slot<KeptGame?>(key, none, area: :unsent)
+// In other areas, a browser that's killed can lose its last minute of moves.
+const area = page.StorageArea.unsent
 
-pub live saved = @slot.value
+live slot = storage.slot<KeptGame?>(key, none, area: area, shows_notice: false)
+var has_warned = false
 
-pub fn save(game: Game) { @slot.set(keeping.keep(game)) }
+pub fn load() -> Game? { keeping.resume(try @slot.value) }
 
-pub fn load() -> Game? { keeping.resume(try @saved) }
+// A tab that was frozen may not have heard of the latest moves.
+pub fn refresh() { @slot.read_again() }
+
+pub fn save(game: Game) {
+  @slot.set(keeping.keep(game))
+  if not @slot.has_failed { return }
+
+  // What's still there is from before this move, so carrying on from it would take the move back.
+  _ = Storage.set(area, key, none)
+  if not @has_warned {
+    toasts.show("This browser won’t keep your game, so a reload would lose it.")
+  }
+
+  @has_warned = true
+}

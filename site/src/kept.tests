@@ -1,4 +1,4 @@
-import test_tabs { BrowserTab, css, open_tab, wait }
+import test_tabs { BrowserTab, becomes_true, css, open_tab, wait }
 import ./picture { expect_arms }
 import ./player { count_all_flowers, count_flower, estimate, glimpse, pick_flowers, start_game }
 import ./rules/deal
@@ -166,4 +166,152 @@ test "a game is kept up to its last result, and not once its garden is reached" 
   if plays_again { tab.click("Play a new field") }
   tab.reload()
   expect offer(tab) == if plays_again { some("Round 1 of 10 · 0 points") } else { none }
+}
+
+test "two tabs play their own games, and the one that moved last is kept" {
+  (first, second) = (game_at_round_3(), open_tab("/?field=4242"))
+  second.click("Play")
+  third = open_tab("/")
+  expect offer(third) == "Round 1 of 10 · 0 points"
+  count_flower(first, 34, 21)
+  expect first.texts(css(".count, .score")) == ["290 points", "34", "21"]
+  expect offer(third) == "Round 3 of 10 · 290 points"
+  count_flower(second, 13, 21)
+  expect second.texts(css(".count, .score")) == ["100 points", "13", "21"]
+  third.click("Carry on")
+  expect third.texts(css(".count, .score")) == ["100 points", "13", "21"]
+  expect first.texts(css(".round, .score")) == ["Round 3 of 10", "290 points"]
+}
+
+test "a timer that runs out in one tab doesn't take back an answer from another" {
+  first = start_game()
+  first.click("Open the flower")
+  second = open_tab("/")
+  second.click("Carry on")
+  estimate(second, 20, 13)
+  first.show()
+  wait(7s)
+  expect first.is_visible("How many arms?")
+  expect offer(open_tab("/")) == "Round 1 of 10 · 90 points"
+}
+
+test "closing a flower by hand is a move" {
+  first = game_at_round_3()
+  first.click("Open the flower")
+  wait(1s)
+  _ = start_game()
+  first.click("I’ve seen enough")
+  expect offer(open_tab("/")) == "Round 3 of 10 · 190 points"
+}
+
+test "a first screen that slept through later moves doesn't carry on from before them" {
+  tab = game_at_round_3()
+  later = tab.stored(:unsent, "kept-game")
+  tab.reload()
+  tab.click("Play")
+  tab.reload()
+  is_over = each(false, true)
+  tab.store(:unsent, "kept-game", if is_over { some("null") } else { later }, is_heard: false)
+  expect offer(tab) == "Round 1 of 10 · 0 points"
+  tab.click("Carry on")
+  if is_over {
+    expect offer(tab) is none and tab.is_visible("Play")
+  } else {
+    expect tab.texts(css(".round, .score")) == ["Round 3 of 10", "190 points"]
+  }
+}
+
+test "a tab that slept through another's moves still keeps its own" {
+  tab = start_game()
+  tab.click("Open the flower")
+  wait(1s)
+  tab.store(:unsent, "kept-game", "null", is_heard: false)
+  tab.click("I’ve seen enough")
+  reload_and_carry_on(tab)
+  expect tab.is_visible("How many arms?")
+}
+
+// A perfect game as this version stores it, which later ones have to read too.
+const perfect_game = `{"field":7,"is_timed":true,"answers":[`
+  + `{"counted":[21,13,false]},{"counted":[19,11,false]},{"counted":[34,21,false]},`
+  + `{"counted":[19,31,false]},{"counted":[49,30,false]},{"counted":[55,34,false]},`
+  + `{"picked":2},{"picked":0},{"picked":0},{"picked":3}`
+  + `],"phase":"revealed","looked_twice":false}`
+
+fn open_with_best_of_700(kept_game: Str) -> BrowserTab {
+  tab = open_tab("/?field=7")
+  tab.store(:local, "best-score", "700")
+  tab.store(:unsent, "kept-game", kept_game)
+  tab.reload()
+  tab
+}
+
+test "a game that this version stored can be carried on" {
+  expect offer(open_with_best_of_700(perfect_game)) == "Round 10 of 10 · 1,000 points"
+}
+
+test "what's unreadable, or couldn't have been played, is no game, and leaves the best alone" {
+  tab = open_with_best_of_700(
+    each(
+      "daisy",
+      "",
+      "[]",
+      perfect_game[..100],
+      perfect_game.replace(`"is_timed":true,`, ""),
+      perfect_game.replace(`"field":7`, `"field":0`),
+      perfect_game.replace(`{"picked":3}`, `{"picked":3},{"picked":3}`),
+      perfect_game.replace(`{"picked":3}`, `{"picked":4}`),
+      perfect_game.replace("[21,13,", "[81,13,"),
+      perfect_game.replace("revealed", "finished"),
+    )
+  )
+  expect offer(tab) is none and tab.texts(css(".primary")) == ["Play"]
+  tab.click("Play")
+  count_flower(tab, 21, 13)
+  tab.reload()
+  expect offer(tab) == "Round 1 of 10 · 100 points"
+  expect tab.stored(:local, "best-score") == "700"
+}
+
+test "a move that can't be stored isn't taken back by carrying on from before it" {
+  tab = game_at_round_3()
+  glimpse(tab)
+  tab.set_storage_full(true)
+  match each("look", "answer") {
+    "look" => tab.click(look_again)
+    else => estimate(tab, 10, 10)
+  }
+
+  tab.reload()
+  wait(1s)
+  expect offer(tab) is none and tab.is_visible("Play")
+}
+
+test "with storage full, the player is told once, and the game is kept again when there's room" {
+  notice = "This browser won’t keep your game, so a reload would lose it."
+  tab = open_tab("/?field=7")
+  if each(false, true) {
+    tab.click("Play")
+    glimpse(tab)
+    tab.reload()
+  }
+
+  tab.set_storage_full(true)
+  tab.click("Play")
+  expect tab.is_visible(notice)
+  expect becomes_true(20s, () => not tab.is_visible(notice))
+  always(() => not tab.is_visible(notice), () => count_all_flowers(tab))
+  tab.set_storage_full(false)
+  tab.click("Flower C")
+  tab.reload()
+  expect offer(tab) == "Round 7 of 10 · 700 points"
+}
+
+test "with storage full from the start, a game can be played to its garden" {
+  tab = open_tab("/?field=7")
+  tab.set_storage_full(true)
+  tab.click("Play")
+  count_all_flowers(tab)
+  pick_flowers(tab, ["C", "A", "A", "D"])
+  expect tab.texts(css(".points strong")) == ["1000 of 1000 points"]
 }

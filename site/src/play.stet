@@ -33,6 +33,7 @@ pub fn start(field: Field?) {
 }
 
 pub fn carry_on() {
+  kept.refresh()
   @current = kept.load()
   if @current?.outcome() is some(:counted(marked, _, _)) { show_arms(marked.answer, none) }
 }
@@ -70,7 +71,8 @@ pub fn time_glimpse() {
     catch_up(began)
   }
 
-  if @current?.is_timed == true { close_flower() }
+  // This isn't the player's move, so it mustn't replace a game that another tab has kept since.
+  if edit @current is some(playing) and playing.is_timed { playing.close_flower() }
 }
 
 fn catch_up(began: MonotonicTime) { @looked_for = min(Clock.monotonic() - began, glimpse_time) }
