@@ -31,9 +31,30 @@ pub type Game {
   claim every at in 0..@outcomes.size {
     at < 10 and asked(@outcomes[at]) == deal.puzzle(@field, at + 1)
   }
+  // Six are counts, and the rest are picks from among the heads on show.
+  claim heads_in(@puzzle) == heads_in_round(@round)
+  claim every at in 0..@outcomes.size {
+    match @outcomes[at] {
+      :counted(_, _, _) => at < 6
+      :spotted(_, choice) => choice < heads_in_round(at + 1)
+    }
+  }
   // A lineup has no glimpse, and a first look is free.
   claim if @puzzle is :spotting(_) { @phase is not :waiting | :glimpsing }
-  claim if @phase == :waiting { not @looked_twice }
+  claim if @phase == :waiting or @puzzle is :spotting(_) { not @looked_twice }
+  // A count pays for the looks that its round took.
+  claim if @phase == :revealed and @outcomes[@round - 1] is :counted(_, _, looked_twice) {
+    looked_twice == @looked_twice
+  }
+
+// The number of heads to pick from, which is 0 when there's counting to do.
+pub spec fn heads_in_round(round: Int) -> Int {
+  if round <= 6 { 0 } else if round <= 8 { 3 } else { 4 }
+}
+
+spec fn heads_in(puzzle: Puzzle) -> Int {
+  if puzzle is :spotting(lineup) { lineup.heads.size } else { 0 }
+}
 
 spec fn asked(outcome: Outcome) -> Puzzle {
   match outcome {
@@ -51,11 +72,11 @@ pub fn Game.new(field: Field, is_timed: Bool) -> Game {
 }
 
 // The round is as it was dealt.
-spec fn Game.is_untouched(self) -> Bool {
+pub spec fn Game.is_untouched(self) -> Bool {
   not @looked_twice and @phase == if @puzzle is :counting(_) { :waiting } else { :answering }
 }
 
-spec fn Game.is_in_round_of(self, other: Game) -> Bool {
+pub spec fn Game.is_in_round_of(self, other: Game) -> Bool {
   @field == other.field and @is_timed == other.is_timed and @round == other.round
 }
 
@@ -88,7 +109,8 @@ pub fn Game.final_score(self) -> Total? {
 
 // The final score, if it's one that may stand as the player's best.
 pub fn Game.timed_score(self) -> Total? {
-  claim result == if @is_timed { @final_score() } else { none }
+  claim (result is not none) == (@is_timed and @round == 10 and @phase is :revealed | :finished)
+  claim if result is some(score) { score == @score() }
 
   if not @is_timed { return none }
   @final_score()

@@ -1,7 +1,7 @@
 // What's kept of a game between visits, and the way back from that to the game.
 import json { Json }
 import ./deal { Field, highest_guess, lowest_guess }
-import ./game { Game, Phase }
+import ./game { Game, Phase, heads_in_round }
 import ./head { Seed }
 import ./score { Outcome }
 import ./spirals { Counts }
@@ -22,6 +22,9 @@ Answer is Json
 
 // Returns none once the garden has been reached.
 pub fn keep(game: Game) -> KeptGame? {
+  claim (result is none) == (game.phase == :finished)
+  claim if result is some(kept) and kept.answers.all(fits_sliders) { is_possible(kept) }
+
   if game.phase == :finished { return none }
 
   // A timed look is spent as soon as it begins, or a reload would wind its clock back.
@@ -45,9 +48,23 @@ fn answer_in(outcome: Outcome) -> Answer {
 // Plays the game again by its own moves. If they don't lead to what was kept, no player could have
 // got there either, and this returns none.
 pub fn resume(kept: KeptGame) -> Game? {
+  claim (result is not none) == is_possible(kept)
+  claim if result is some(game) { keep(game) == kept }
+
+  // Whatever was stored, no timed flower comes back open.
+  claim if result is some(game) and game.is_timed { game.phase != :glimpsing }
+
   if not kept.answers.all(fits_sliders) { return none }
   var game = Game(kept.field, kept.is_timed)
-  for answer in kept.answers {
+  for at, answer in kept.answers {
+    invariant game.field == kept.field and game.is_timed == kept.is_timed
+    invariant if is_possible(kept) {
+      (if at == 0 { game.is_untouched() } else { game.phase == :revealed })
+        and game.outcomes.size == at
+        and every earlier in 0..at { answer_in(game.outcomes[earlier]) == kept.answers[earlier] }
+    }
+
+    prove if is_possible(kept) { can_answer(at + 1, answer) }
     game.advance()
     give(edit game, answer)
   }
@@ -58,12 +75,60 @@ pub fn resume(kept: KeptGame) -> Game? {
   if keep(game) == kept { game } else { none }
 }
 
+// Whether a player could have left this behind, short of the garden.
+spec fn is_possible(kept: KeptGame) -> Bool {
+  answered = kept.answers.size
+  can_be_answers = every at in 0..answered { can_answer(at + 1, kept.answers[at]) }
+
+  can_be_answers and match kept.phase {
+    :waiting => answered < 6 and not kept.looked_twice
+    :glimpsing => answered < 6 and not kept.is_timed
+    :answering => answered < 6 or (answered < 10 and not kept.looked_twice)
+    :revealed =>
+      answered > 0 and kept.looked_twice == (kept.answers[answered - 1] is :counted(_, _, true))
+    :finished => false
+  }
+}
+
+spec fn can_answer(round: Int, answer: Answer) -> Bool {
+  match answer {
+    :counted(left, right, _) => round <= 6 and 2 <= left <= 80 and 2 <= right <= 80
+    :picked(choice) => round <= 10 and choice < heads_in_round(round)
+  }
+}
+
+// Carrying on loses nothing and gains nothing, except that a timed look is over.
+pub proof fn carrying_on_changes_nothing(game: Game, kept: KeptGame, resumed: Game) {
+  require keep(game) == kept and resume(kept) == resumed
+  claim resumed.field == game.field and resumed.is_timed == game.is_timed
+  claim resumed.round == game.round and resumed.looked_twice == game.looked_twice
+  claim resumed.outcomes == game.outcomes and resumed.score() == game.score()
+  claim resumed.phase
+    == if game.is_timed and game.phase == :glimpsing { :answering } else { game.phase }
+
+  prove resumed.outcomes.size == game.outcomes.size
+  prove every at in 0..game.outcomes.size {
+    answer_in(resumed.outcomes[at]) == kept.answers[at]
+      and answer_in(game.outcomes[at]) == kept.answers[at]
+  }
+
+  prove every at in 0..game.outcomes.size { resumed.outcomes[at] == game.outcomes[at] }
+  prove resumed.outcomes == game.outcomes
+}
+
 fn fits_sliders(answer: Answer) -> Bool {
   :counted(left, right, _) = answer else return true
   lowest_guess <= left <= highest_guess and lowest_guess <= right <= highest_guess
 }
 
 fn give(edit game: Game, answer: Answer) {
+  claim game.is_in_round_of(old game)
+  claim if (old game).is_untouched() and can_answer(game.round, answer) {
+    game.phase == :revealed
+      and answer_in(game.outcomes[game.round - 1]) == answer
+      and every at in 0..game.round - 1 { game.outcomes[at] == old game.outcomes[at] }
+  }
+
   match answer {
     :counted(left, right, looked_twice) => {
       look(edit game, looked_twice)
