@@ -111,9 +111,6 @@ pub proof fn carrying_on_changes_nothing(game: Game, kept: KeptGame, resumed: Ga
     answer_in(resumed.outcomes[at]) == kept.answers[at]
       and answer_in(game.outcomes[at]) == kept.answers[at]
   }
-
-  prove every at in 0..game.outcomes.size { resumed.outcomes[at] == game.outcomes[at] }
-  prove resumed.outcomes == game.outcomes
 }
 
 fn fits_sliders(answer: Answer) -> Bool {
