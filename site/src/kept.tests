@@ -250,6 +250,13 @@ test "a game that this version stored can be carried on" {
   expect offer(open_with_best_of_700(perfect_game)) == "Round 10 of 10 · 1,000 points"
 }
 
+test "a kept game's last answer sets the best score that a crash lost, if it was timed" {
+  (is_timed, best) = each((true, "1000"), (false, "700"))
+  tab = open_with_best_of_700(perfect_game.replace(`"is_timed":true`, `"is_timed":` + "{is_timed}"))
+  tab.click("Carry on")
+  expect tab.stored(:local, "best-score") == best
+}
+
 test "what's unreadable, or couldn't have been played, is no game, and leaves the best alone" {
   tab = open_with_best_of_700(
     each(

@@ -36,6 +36,9 @@ pub fn carry_on() {
   kept.refresh()
   @current = kept.load()
   if @current?.outcome() is some(:counted(marked, _, _)) { show_arms(marked.answer, none) }
+
+  // A browser that was killed may have kept the last answer, and lost the best score that it set.
+  record_best()
 }
 
 // Each of the player's moves ends with this.
@@ -111,8 +114,12 @@ pub fn choose(choice: Size) {
   if edit @current is some(playing) { playing.choose(choice) }
 
   // The player may leave as soon as the last answer is in.
-  if @current?.timed_score() is some(score) { @record.change(best => best = max(best, score)) }
+  record_best()
   keep_game()
+}
+
+fn record_best() {
+  if @current?.timed_score() is some(score) { @record.change(best => best = max(best, score)) }
 }
 
 pub fn advance() {
