@@ -322,3 +322,35 @@ test "with storage full from the start, a game can be played to its garden" {
   pick_flowers(tab, ["C", "A", "A", "D"])
   expect tab.texts(css(".points strong")) == ["1000 of 1000 points"]
 }
+
+test "a reload after every move changes nothing that the player sees" {
+  set_time_limit(120s)
+  is_timed = each(true, false)
+  (straight, broken) = (open_tab("/?field=7"), open_tab("/?field=7", browser: "phone"))
+  var moves: List<Text> = ["Play"]
+  for round in 1..=6 {
+    moves.push("Open the flower")
+    if round % 2 == 0 { moves.push(look_again) }
+    moves.append(["Count the arms", "Next round"])
+  }
+
+  for letter in ["C", "B", "A"] { moves.append(["Flower {letter}", "Next round"]) }
+  moves.push("Flower D")
+  for tab in [straight, broken] {
+    if not is_timed { tab.click("No timer") }
+  }
+
+  for move in moves {
+    for tab in [straight, broken] {
+      if tab.is_visible("Look!") { tab.click("I’ve seen enough") }
+      tab.click(move)
+    }
+
+    reload_and_carry_on(broken)
+    expect broken.is_visible("Look!") == (straight.is_visible("Look!") and not is_timed)
+    wait(10s)
+    expect broken.screen() == straight.screen()
+  }
+
+  expect broken.texts(css(".round")) == ["Round 10 of 10"]
+}
