@@ -12,10 +12,10 @@ A game of ten rounds. In the first six, a sunflower opens for six seconds, and y
 
 It's HTML and SVG, written in Stet, whose pages are experimental. It has only been tried in Chromium.
 
-    stet run --watch    # serves it at http://127.0.0.1:8080
-    stet test           # runs the tests, some of which need Chromium
-    stet prove          # proves the claims
-    stet release        # writes the site to site/dist
+    stet run --watch       # serves it at http://127.0.0.1:8080
+    stet test --scripts    # runs the tests, some of which need Chromium
+    stet prove             # proves the claims
+    stet release           # writes the site to site/dist
 
 ## The rules that it keeps
 
@@ -46,7 +46,7 @@ The browser keeps the game after every move. **Carrying on never takes back an a
 - Once the garden has been reached, there's nothing to carry on.
 - One game is kept. With two tabs, each plays its own game undisturbed, and the one that moved last is kept. A timer that runs out isn't a move.
 - Kept data that's unreadable, or that no real play could have led to, counts as no game, and leaves the best score alone.
-- If the browser won't store a move, the game still plays. What was kept before is dropped, since carrying on from it would take that move back.
+- If the browser won't store a move, the game still plays, and the page says once that a reload would lose it. What was kept before is dropped, since carrying on from it would take that move back.
 
 ### Proved
 
@@ -57,13 +57,17 @@ The browser keeps the game after every move. **Carrying on never takes back an a
 - **A round's points are as given above.** A closer estimate never scores less, and a second look never scores more. A round gives 100 just for the golden head, or for both exact counts after one look.
 - **A game asks its field's ten puzzles in order,** six to count and then four lineups. An answer that's given in turn is recorded once, against the puzzle that was asked, and a move that's out of turn does nothing. A counting round allows one second look, which no other round pays for. The game ends after the tenth round and no sooner, with 0 to 1000 points.
 - **The score is the sum of the rounds' points,** and is 1000 only if every round gave 100. It's final just when the tenth answer is in.
+- **A game that's carried on is the game that was kept,** with the same field, timer setting, round, answers, points and looks used. It's at the same point in its round, except that a timed look is over. No timed flower comes back open, whatever was stored.
+- **A kept game is accepted just when it could have been played:** it has ten answers at most, each is one that its round's controls can give, and its looks and its place in the round agree with them. Any game short of the garden is such a one, if its guesses are within the sliders' reach.
+- **No move changes a game's timer setting, and a game with no timer offers no score for the best.**
 - **The plan for coloring lights one more arm at each step,** the left ones first, and ends at the two counts.
 
 ### Where the proofs stop
 
 - They take the formula for the distance between two seeds as given, since the prover can't follow a cosine. Which side one seed is on is proved from the turn between them.
 - What they say of a game assumes that its rounds get dealt. The dealer searches for a fair puzzle, and it's checked at run time that it found one, with three heads in rounds 7 and 8 and four after that. If it hadn't, the move would fail, and nothing unfair would be asked.
-- They end at the rules. None says what a screen draws, or which move a button makes.
+- They end at the rules. None says what a screen draws, or which move a button makes, or what goes to the browser's storage and when.
+- That a resumed game matches what was kept is checked on every call, by playing its answers again. That this check never refuses a possible game is proved.
 
 ### Only tested
 
@@ -71,18 +75,22 @@ The browser keeps the game after every move. **Carrying on never takes back an a
 - **The deal.** Every level has fair puzzles, every answer is within the sliders' reach, no two rounds of a game share their counts, and a golden head has no squeezed seeds.
 - **That what's shown is what's scored.** The page tests measure each seed, ring and arm in the picture against the puzzle that was dealt, in all ten rounds, and do the same on the first screen and in the greenhouse. No answer shows before the player has given theirs.
 - **The timer, the best score and the links.** A glimpse lasts six seconds in all, however it's broken up. The saved best is checked after every step of a game. A new game is a new field. The step from one field to another is proved never to stay put.
+- **Keeping a game.** One that's reloaded after every move shows the same screens as one that's played straight through. The tests also try two tabs, a tab that slept through another's moves, damaged data and full storage. A browser that's killed, and one that refuses all storage, have only been tried by hand.
+- **That a challenge says "with no timer"** just when its game had none.
+- **The colors,** in field 7's rounds 1 and 7. test/colors.mjs reads the screen's pixels for the ring, every arm as a line and filled in, and the squeezed seeds, and asks the browser for the color of the labels and counts. It only runs with `--scripts`.
 - **That the head is in view** for each look and while it's colored in, in 36 sizes of window, from 320 × 180 to 1280 × 800.
 - **That a verdict's figures add up,** and that each direction has its own arrow.
 - **A refused copy,** with a fake in place of the clipboard, since a test can't make the browser refuse.
 
-No test sees the colors themselves.
+Still unseen are the exact shades, since any clear white, blue, pink or red passes, and the colors of everything else: the sketch, the sliders, the arms' numbers, the seeds and petals, a lineup's borders, the garden, and the page's text and buttons. The first screen, the greenhouse and the sample arms share the game's styles, but their pixels aren't read.
 
 ## The code
 
 | In site/src | What it has |
 |-|-|
-| rules/ | Heads, counting, dealing, scoring and the game's phases, with nearly all of the claims |
+| rules/ | Heads, counting, dealing, scoring, the game's phases and what's kept of it, with nearly all of the claims |
 | play.stet, specimen.stet | The state of the game and of the greenhouse |
+| kept.stet | The kept game's place in the browser's storage |
 | sharing.stet | The clipboard, behind a port that tests can fake |
 | drawing/ | The flower and what's drawn over it, in SVG |
 | screens/ | Each screen, with its styles and page tests |
