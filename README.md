@@ -44,7 +44,7 @@ The browser keeps the game after every move. **Carrying on never takes back an a
 - A timed look that was under way is over, so you come back to the sliders with the flower shut. An untimed one is still open.
 - **Play** replaces the kept game, and the page says so. Merely opening a link to another field replaces nothing.
 - Once the garden has been reached, there's nothing to carry on.
-- One game is kept. With two tabs, each plays its own game undisturbed, and the one that moved last is kept. A timer that runs out isn't a move.
+- One game is kept. With two tabs, each plays its own game undisturbed, and the one that moved last is kept. A timer that runs out isn't a move. Two tabs that carry on from the same game are two games from then on, so the one that's behind can replace the other.
 - Kept data that's unreadable, or that no real play could have led to, counts as no game, and leaves the best score alone.
 - If the browser won't store a move, the game still plays, and the page says once that a reload would lose it. What was kept before is dropped, since carrying on from it would take that move back.
 
