@@ -1,13 +1,14 @@
 # Spirals in the Sunflower
 
-A game of ten rounds. In the first six, a sunflower opens for six seconds, and you estimate how many arms curve left and right where they cross a white ring. The arms then color themselves in, one by one. In the last four, you pick the head that grew at the golden angle from among some near misses.
+A game of ten rounds. In the first six, a sunflower opens for six seconds, and you estimate how many arms curve left and right where they cross a white ring. The arms then color themselves in, one by one. In the last four, you pick the head that grew at the golden angle from among some near misses. A game is played on a *classic* field or on a [*wild*](#wild-fields) one, whose counts can't be learned by heart.
 
 - An exact count is worth 50 points for its direction. A near miss gets 45 × (1 − 2 × miss ÷ count), rounded down, which falls to nothing when you're off by half. A second look costs 10, or all that you won if that's less. A lineup is worth 100 or nothing.
 - A flower's six seconds only run while it's on show, and not while you're in the greenhouse or another tab.
 - **No timer** keeps a flower open until you close it. A game keeps the setting that it began with, whatever the switch says later.
-- The browser keeps your best timed score from the moment of the tenth answer. A replayed field may still set it, since it's only your own. A game with no timer never does.
+- A lineup's heads can each be enlarged to a counting flower's size, and put back, without being picked. That's so after the pick too, when an enlarged head shows its angle and its squeezed seeds.
+- The browser keeps your best timed score for each kind of field, from the moment of the tenth answer. The garden shows the one for the kind that was played. A replayed field may still set it, since it's only your own. A game with no timer never does.
 - **Carry on** takes up a game after a reload, [as set out below](#a-kept-game).
-- **Challenge a friend** copies your score and a link that deals the same ten rounds, or shows them if the browser won't copy. It says "with no timer" if the game was played that way. **Play a new field** deals any field but the one just played.
+- **Challenge a friend** copies your score and a link that deals the same ten rounds, or shows them if the browser won't copy. It says "on a wild field" and "with no timer" if the game was played that way. **Play a new field** deals any field but the one just played.
 - The **Greenhouse** grows a head at any angle from 20° to just under 180°, for you to count, rotate and mirror.
 
 It's HTML and SVG, written in Stet, whose pages are experimental. It has only been tried in Chromium.
@@ -34,7 +35,32 @@ A ring has L arms left and R right when all of these hold, and otherwise it has 
 - Left is counterclockwise, going outward.
 - The two families that mustn't be almost equally prominent are a counted one and an uncounted rival. Left and right may be as prominent as each other.
 - The greenhouse keeps the same five rules as the game, and no stricter ones.
-- The ring is white, left arms are blue and right arms pink like their labels, and squeezed seeds are red.
+- The ring is white, left arms are blue and right arms pink like their labels and sliders, and squeezed seeds are red.
+- Points are written without a comma, as in 1000.
+
+### Wild fields
+
+Each kind has fields numbered 1 to 99999, and a number always deals the same ten rounds. Looks, timing and points are the same in both.
+
+| Wild round | Grows at | Ring, in units | Counts |
+|-|-|-|-|
+| 1 and 2 | 60° to 160°, over a degree from golden | 5.5 to 8 | The larger is 1.3 to 3 times the smaller |
+| 3 and 4 | The same | 8.5 to 12.5 | The same |
+| 5 | The same | 13.5 to 17 | The same |
+| 6 | At most a degree from golden | 16.5 to 19.5 | Not 34 and 55, which a golden head has there |
+
+Heads are rotated and mirrored at random. Lineups keep the classic rules, but are dealt independently of the classic field with that number. These always hold:
+
+- **Wild counts can't be learned by heart.** Taking a pair either way round, none comes twice in a game, or answers any one of rounds 1 to 5 in over a tenth of the fields, or round 6 in over a quarter.
+- **Every wild field can be dealt and played for 1000.** Each ring keeps the five rules, and each answer is within the sliders' reach.
+- **The kinds never mix,** through a link, a reload or a best score, and every classic field deals what it did before there were wild ones. A best score or a kept game from that time is classic. A page from that time, in a tab that's still open, takes a kept wild game for no game.
+
+What the player sees:
+
+- The **Wild** switch, on the first screen and in the garden, sets the next game's kind. It starts on in a wild link's first screen and a wild game's garden, and otherwise off. A game keeps its kind, and the header and Carry on say when it's wild.
+- A wild link ends `?wild=7`. A valid one wins over `field`, and an invalid one is ignored. While the switch is set against the link's kind, the line about the link goes, and Play deals a random field of the chosen kind.
+- A wild count's result gives its angle to a thousandth of a degree, and says nothing of a series.
+- Once round 6 is colored in, its result also says how far off golden it was, and offers **At the golden angle**. That regrows the head with the same number of seeds, ring, rotation and mirroring, and shows that head's arms and counts. The player's guess, the word on it and the round's points are put away until it's pressed again. A reload returns to the head that was asked.
 
 ### A kept game
 
@@ -44,7 +70,7 @@ The browser keeps the game after every move. **Carrying on never takes back an a
 - A timed look that was under way is over, so you come back to the sliders with the flower shut. An untimed one is still open.
 - **Play** replaces the kept game, and the page says so. Merely opening a link to another field replaces nothing.
 - Once the garden has been reached, there's nothing to carry on.
-- One game is kept. With two tabs, each plays its own game undisturbed, and the one that moved last is kept. A timer that runs out isn't a move. Two tabs that carry on from the same game are two games from then on, so the one that's behind can replace the other.
+- One game is kept, of either kind. With two tabs, each plays its own game undisturbed, and the one that moved last is kept. A timer that runs out isn't a move. Two tabs that carry on from the same game are two games from then on, so the one that's behind can replace the other.
 - Kept data that's unreadable, or that no real play could have led to, counts as no game, and leaves the best score alone.
 - If the browser won't store a move, the game still plays, and the page says once that a reload would lose it. What was kept before is dropped, since carrying on from it would take that move back.
 
