@@ -1,3 +1,4 @@
+import crc
 import ./head { Side }
 import ./ruler { check_by_ruler, squeezed_seeds }
 import ./spirals { Counts }
@@ -106,6 +107,31 @@ test "the golden head can't be told by how it's rotated or mirrored" {
 
   expect Set.of(goldens.map(head => head.rotation)).size == 20
   expect Set.of(goldens.map(head => head.turn)).size == 2
+}
+
+// A checksum of every head and ring in these fields, in order.
+fn fingerprint(fields: [Field]) -> u32 {
+  var sum: u32 = 0
+  for field in fields {
+    for round in 1..=rounds {
+      (heads, ring) = match puzzle(field, round) {
+        :counting(marked) => (List.filled(1, marked.head), Int(marked.ring))
+        :spotting(dealt) => (copy dealt.heads, 0)
+      }
+
+      for head in heads {
+        sum = crc.crc32(sum, "{head.turn} {head.seeds} {head.rotation} {ring};")
+      }
+    }
+  }
+
+  sum
+}
+
+// Links and kept games hold only a field's number, so what it deals can never change.
+test "fields from the first to the last deal what they always have" {
+  set_time_limit(120s)
+  expect fingerprint(List.filled_by(101, at => max(1000 * at - 1, 1))) == 1_058_094_281
 }
 
 test field_after {
