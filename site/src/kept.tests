@@ -160,7 +160,7 @@ test "a game is kept up to its last result, and not once its garden is reached" 
   tab.click("Flower D")
   reload_and_carry_on(tab)
   expect tab.texts(css(".round, .score, h2"))
-    == ["Round 10 of 10", "1,000 points", "That’s the golden one!"]
+    == ["Round 10 of 10", "1000 points", "That’s the golden one!"]
   tab.click("See your garden")
   plays_again = each(false, true)
   if plays_again { tab.click("Play a new field") }
@@ -247,7 +247,7 @@ fn open_with_best_of_700(kept_game: Str) -> BrowserTab {
 }
 
 test "a game that this version stored can be carried on" {
-  expect offer(open_with_best_of_700(perfect_game)) == "Round 10 of 10 · 1,000 points"
+  expect offer(open_with_best_of_700(perfect_game)) == "Round 10 of 10 · 1000 points"
 }
 
 test "a kept game's last answer sets the best score that a crash lost, if it was timed" {

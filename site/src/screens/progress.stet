@@ -2,6 +2,7 @@
 import ../play
 import ../rules/deal { rounds }
 import ../rules/game { Game }
+import ./wording { in_points }
 
 pub view Progress(playing: Game) {
   // This round's points are held back while its arms are being counted, so as not to spoil it.
@@ -14,6 +15,6 @@ pub view Progress(playing: Game) {
         <i class.done={round <= playing.outcomes.size} class.now={round == playing.round}></i>
       }
     </span>
-    <strong class="score">{(playing.score() - held_back).with_noun("point", "points")}</strong>
+    <strong class="score">{in_points(playing.score() - held_back)}</strong>
   </div>
 }

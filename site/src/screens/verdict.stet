@@ -5,6 +5,7 @@ import ../rules/puzzles { MarkedHead }
 import ../rules/score { estimate_points }
 import ../rules/spirals { Counts }
 import ./tally { ArmChooser, Tally }
+import ./wording { in_points }
 
 pub view Verdict(marked: MarkedHead, guess: Counts, looked_twice: Bool, points: Int) {
   live is_counting = play.color_in.running
@@ -25,7 +26,7 @@ pub view Verdict(marked: MarkedHead, guess: Counts, looked_twice: Bool, points: 
   } else {
     <ArmChooser focus={play.lit.focus} on.choose={play.show_arms(marked.answer, value)}/>
     <p class="points">
-      <strong>{points.with_noun("point", "points")}</strong>
+      <strong>{in_points(points)}</strong>
       if looked_twice {
         ", after {won(guess, marked.answer) - points} off for a second look"
       }

@@ -11,6 +11,7 @@ import ../rules/head { Head, golden_angle }
 import ../rules/puzzles
 import ./tally { Tally }
 import ./timer_switch { TimerSwitch }
+import ./wording { in_points }
 
 const example =
   puzzles.mark(Head { turn: golden_angle, seeds: 280 }, 113) else panic("the ring is clear")
@@ -55,7 +56,7 @@ pub view Welcome() {
             "Carry on"
           </button>
           <p id="standing">
-            "Round {game.round} of {rounds} · {game.score().with_noun("point", "points")}"
+            "Round {game.round} of {rounds} · {in_points(game.score())}"
           </p>
           <button aria-describedby="warning" on.click={play.start(@invitation)}>"Play"</button>
           <p id="warning">"Starts a new game, which replaces the kept one."</p>
