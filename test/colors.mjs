@@ -45,7 +45,15 @@ async function pixelsOf(selector, screenshot) {
     return corners.map(({ x, y }) => new DOMPoint((x + middle("x")) / 2, (y + middle("y")) / 2))
   })
 
+  // These are on the part of a slider's track that's filled, up to its thumb.
+  const alongSlider = slider => {
+    const { left, top, width, height } = slider.getBoundingClientRect()
+    const filled = width * (slider.value - slider.min) / (slider.max - slider.min)
+    return Array.from({ length: 20 }, (_, at) => ({ x: left + filled * at / 19, y: top + height / 2 }))
+  }
+
   return [...document.querySelectorAll(selector)].map(element => {
+    if (element instanceof HTMLInputElement) return alongSlider(element).map(pixel)
     if (element instanceof HTMLElement) {
       // Text is too thin to aim at, so this is the color that it's written in.
       const [red, green, blue, opacity = 1] = getComputedStyle(element).color.match(/[\d.]+/g)
@@ -71,10 +79,16 @@ await withTab("/?field=7", async tab => {
     assert.deepEqual(colors, expected, `${selector} should be ${expected}, but is ${colors}`)
   }
 
-  for (const button of ["Play", "Open the flower", "Both"]) {
+  for (const button of ["Play", "Open the flower"]) {
     await tab.run(playOnAndPress, button)
     await expectColors(".ring", ["white"])
   }
+
+  await tab.run(playOnAndPress, "Arms curving left: increase")
+  await expectColors("[aria-label='Arms curving left']", ["blue"])
+  await expectColors("[aria-label='Arms curving right']", ["pink"])
+  await tab.run(playOnAndPress, "Both")
+  await expectColors(".ring", ["white"])
 
   const families = [["left", "Left arms", 21, "blue"], ["right", "Right arms", 13, "pink"]]
   for (const [side, , arms, color] of families) {

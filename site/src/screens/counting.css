@@ -1,6 +1,9 @@
 .tint-left { --tint: var(--left) }
 .tint-right { --tint: var(--right) }
 
+/* The look paints a slider in the color of its focus ring. */
+.tint-left, .tint-right { --ring: var(--tint) }
+
 .guess { color: var(--tint); font: 700 1.9rem / 1 var(--font-heading); font-variant-numeric: lining-nums }
 
 progress { width: 100% }
