@@ -1,13 +1,13 @@
 .spotting { display: grid; gap: 1rem; justify-items: center; padding-top: max(0.5rem, 50dvh - 24rem); text-align: center }
 .panel { max-width: 38rem }
 .panel:first-child { align-content: start; gap: 0.6rem; min-height: 6rem }
-h2 { outline: none }
+[tabindex="-1"] { outline: none }
 .panel.onward { grid-template-columns: auto 12rem; gap: 1.5rem; align-items: center }
 
 .lineup { display: flex; flex-wrap: wrap; justify-content: center; width: 100% }
 
 .suspect {
-  width: min(100% / var(--heads), max(12rem, 100dvh - 23rem));
+  width: min(100% / var(--heads), max(12rem, 100dvh - 24.25rem));
   padding: 0.25rem 0.25rem 0.6rem;
   border: 2px solid transparent;
   border-radius: 1.25rem;
@@ -16,14 +16,18 @@ h2 { outline: none }
 .suspect.golden { background: #fbbf2418 }
 .suspect.golden.chosen { border-color: var(--gold) }
 
-.suspect button { display: block; width: 100%; padding: 0; border-radius: 50%; background: none; opacity: 1; transition: scale 0.2s }
-.suspect button:enabled:hover { scale: 1.04 }
+.pick { display: block; width: 100%; padding: 0; border-radius: 50%; background: none; opacity: 1; transition: scale 0.2s }
+.pick:enabled:hover { scale: 1.04 }
 
 .suspect p { margin: 0 }
+.tag { display: flex; gap: 0.25rem; align-items: center; justify-content: center }
+.tag button { width: 2.75rem; height: 2.75rem }
 .name { font-weight: 700 }
 .angle { font: 700 1.4rem / 1.3 var(--font-heading); font-variant-numeric: lining-nums }
 .golden .angle { color: var(--gold) }
 .crowding { color: var(--muted-foreground); font-size: 0.875rem }
+
+.enlarged { width: 100%; max-height: 100dvh; padding-block: 1rem; border: 0; background: var(--background) }
 
 @media (max-width: 50rem) {
   .suspect { width: 50% }

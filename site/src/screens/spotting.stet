@@ -1,4 +1,6 @@
 // A round in which the player picks out the head that grew at the golden angle.
+import icons { Icon }
+import widgets/dialog
 import ../drawing/flower { Flower, Seeds }
 import ../drawing/overlays { SqueezedSeeds }
 import ../drawing/seed_shapes
@@ -12,6 +14,7 @@ import ../rules/puzzles { Lineup }
 const letters: List<Text> = ["A", "B", "C", "D"]
 
 pub view Spotting(playing: Game, lineup: Lineup) {
+  var enlarged: Size? = none
   choice: Size? = if playing.outcome() is some(:spotted(_, chosen)) { chosen } else { none }
 
   <div class="spotting">
@@ -30,9 +33,18 @@ pub view Spotting(playing: Game, lineup: Lineup) {
           is_revealed={choice is not none}
           is_chosen={choice == at}
           on.choose={play.choose(at)}
+          on.enlarge={@enlarged = at}
         />
       }
     </div>
+    if @enlarged is some(at) {
+      <Enlarged
+        head={lineup.heads[at]}
+        letter={letters[at]}
+        is_revealed={choice is not none}
+        on.close={@enlarged = none}
+      />
+    }
     if playing.outcome() is some(outcome) {
       <div class="panel onward">
         <p class="points"><strong>"{outcome.points()} points"</strong></p>
@@ -64,29 +76,55 @@ view Explanation(chosen: Head) {
   <p>"The red seeds are squeezed against a neighbor. At the golden angle, none ever is."</p>
 }
 
-view Suspect(head: Head, letter: Str, is_revealed: Bool, is_chosen: Bool, on.choose) {
-  live outlines = seed_shapes.outlines(head)
-
+view Suspect(head: Head, letter: Str, is_revealed: Bool, is_chosen: Bool, on.choose, on.enlarge) {
   <div class="suspect" class.golden={is_revealed and head.is_golden()} class.chosen={is_chosen}>
     <button
-      class="plain"
+      class="plain pick"
       aria-label="Flower {letter}"
       disabled={is_revealed}
       on.click={on.choose()}
     >
-      <Flower head={head} label="A sunflower">
-        <Seeds head={head} outlines={@outlines}/>
-        if is_revealed { <SqueezedSeeds head={head} outlines={@outlines}/> }
-      </Flower>
+      <Portrait head={head} is_revealed={is_revealed}/>
     </button>
-    <p class="name">
-      {letter} if is_chosen { " · your pick" }
-    </p>
-    if is_revealed {
-      <p class="angle">
-        "{degrees(head.growth_angle()).to_fixed(2)}°" if head.is_golden() { " golden" }
+    <div class="tag">
+      <p class="name">
+        {letter} if is_chosen { " · your pick" }
       </p>
-      <p class="crowding">"{packing.squeezed_count(head)} of {head.seeds} squeezed"</p>
-    }
+      <button class="icon ghost" aria-label="Enlarge {letter}" on.click={on.enlarge()}>
+        <Icon name={icons.zoom_in}/>
+      </button>
+    </div>
+    if is_revealed { <Findings head={head}/> }
   </div>
+}
+
+// This is laid out as a counting round is, so that its flower is as large in any window.
+view Enlarged(head: Head, letter: Str, is_revealed: Bool, on.close) {
+  <dialog.Dialog class="page enlarged" aria-label="Flower {letter}, enlarged" on.close={on.close()}>
+    <div class="scene" class.golden={is_revealed and head.is_golden()}>
+      // In a small window, a focus on the button would scroll the flower away.
+      <div tabindex="-1" autofocus><Portrait head={head} is_revealed={is_revealed}/></div>
+      <div class="panel">
+        <h2>"Flower {letter}"</h2>
+        if is_revealed { <Findings head={head}/> }
+        <button on.click={on.close()}>"Put it back"</button>
+      </div>
+    </div>
+  </dialog.Dialog>
+}
+
+view Portrait(head: Head, is_revealed: Bool) {
+  live outlines = seed_shapes.outlines(head)
+
+  <Flower head={head} label="A sunflower">
+    <Seeds head={head} outlines={@outlines}/>
+    if is_revealed { <SqueezedSeeds head={head} outlines={@outlines}/> }
+  </Flower>
+}
+
+view Findings(head: Head) {
+  <p class="angle">
+    "{degrees(head.growth_angle()).to_fixed(2)}°" if head.is_golden() { " golden" }
+  </p>
+  <p class="crowding">"{packing.squeezed_count(head)} of {head.seeds} squeezed"</p>
 }

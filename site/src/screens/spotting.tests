@@ -1,4 +1,4 @@
-import test_tabs { css }
+import test_tabs { BrowserTab, css, open_blank_tab, wait }
 import ../picture { expect_seeds, outlined_seeds }
 import ../rules/deal
 import ../rules/ruler
@@ -23,7 +23,7 @@ test "each lineup shows the heads that were dealt, and marks just their squeezed
     :spotting(lineup) = deal.puzzle(7, round) else panic("it's a spotting round")
     expect tab.count(css(".suspect")) == lineup.heads.size
     for at, head in lineup.heads { expect_seeds(tab, ".suspect:nth-child({at + 1})", head) }
-    tab.click(css(".suspect:nth-child({lineup.answer + 1}) button"))
+    tab.click(css(".suspect:nth-child({lineup.answer + 1}) .pick"))
     expect tab.texts(css("h2, .points")) == ["That’s the golden one!", "100 points"]
     for at, head in lineup.heads {
       expect outlined_seeds(tab, ".suspect:nth-child({at + 1}) .squeezed", head)
@@ -40,8 +40,8 @@ test "before a pick, nothing but its letter and its picture sets the golden head
   expect tab.texts(css(".suspect")) == ["A", "B", "C"]
   for at, letter in ["A", "B", "C"] {
     suspect = ".suspect:nth-child({at + 1})"
-    expect tab.name_of(css("{suspect} button")) == "Flower {letter}"
-    expect tab.attribute(css("{suspect} svg"), "aria-label") == "A sunflower"
+    expect tab.name_of(css("{suspect} .pick")) == "Flower {letter}"
+    expect tab.attribute(css("{suspect} .flower"), "aria-label") == "A sunflower"
     expect not tab.is_focused("Flower {letter}")
   }
 }
@@ -72,4 +72,89 @@ test "a double click on Next round doesn't pick the flower that appears under it
   }
 
   expect tab.is_visible("Which one grew at the golden angle?")
+}
+
+// Plays field 7 as far as round 6's result.
+fn reach_last_count(tab: BrowserTab) {
+  tab.visit("/?field=7")
+  tab.click("Play")
+  for round in 1..=6 {
+    count_flower(tab, 2, 2)
+    if round < 6 { tab.click("Next round") }
+  }
+}
+
+test "on a phone, a head is enlarged by touch or by keyboard, and put back without being picked" {
+  set_time_limit(120s)
+  :spotting(lineup) = deal.puzzle(7, 7) else panic("it's a spotting round")
+  (tab, is_by_touch) = (open_blank_tab(), each(true, false))
+  tab.add_touch_screen()
+  tab.resize(390, 800)
+  reach_last_count(tab)
+  counting_width = tab.bounding_box(css(".disk")).width
+  tab.click("Next round")
+  wait(1s)
+  if is_by_touch {
+    tab.tap("Enlarge B")
+  } else {
+    for _ in 1..=4 { tab.press("tab") }
+    tab.press("enter")
+  }
+
+  wait(1s)
+  expect tab.bounding_box(css("dialog .disk")).width.is_near(counting_width, 0.5)
+  expect_seeds(tab, "dialog", lineup.heads[1])
+  expect tab.count(css(".golden, .angle, .squeezed, .chosen, .points")) == 0
+  if is_by_touch { tab.tap("Put it back") } else { tab.press("escape") }
+  wait(1s)
+  expect tab.count(css("dialog, .chosen")) == 0
+  if not is_by_touch { expect tab.is_focused("Enlarge B") }
+  tab.click("Flower C")
+  expect tab.texts(css(".points, .score")) == ["100 points", "100 points"]
+}
+
+test "in a window of any shape, an enlarged head is as large as a counting flower, and in view" {
+  set_time_limit(120s)
+  tab = open_blank_tab()
+  reach_last_count(tab)
+  var counting_widths = Map<(Int, Int), F64>()
+  for width in [320, 550, 800, 810, 1280] {
+    for height in [180, 330, 550, 800] {
+      tab.resize(width, height)
+      counting_widths[(width, height)] = tab.bounding_box(css(".disk")).width
+    }
+  }
+
+  tab.click("Next round")
+  for (width, height), counting_width in counting_widths {
+    tab.resize(width, height)
+    tab.click("Enlarge C")
+    wait(600ms)
+    disk = tab.bounding_box(css("dialog .disk"))
+    expect disk.width.is_near(counting_width, 0.5)
+    expect disk.x >= 0.0 and disk.x + disk.width <= F64(width)
+    expect disk.y >= 0.0 and disk.y + disk.height <= F64(height)
+
+    // The second press may land on a head, and mustn't pick it.
+    tab.double_click("Put it back")
+    expect tab.count(css("dialog, .chosen")) == 0
+  }
+}
+
+test "an enlarged head gives nothing away before the pick, and shows its squeezed seeds after" {
+  :spotting(lineup) = deal.puzzle(7, 7) else panic("it's a spotting round")
+  tab = start_game()
+  count_all_flowers(tab)
+  for at, letter in ["A", "B", "C"] {
+    tab.click("Enlarge {letter}")
+    expect_seeds(tab, "dialog", lineup.heads[at])
+    expect tab.count(css(".golden, .angle, .crowding, .squeezed, .chosen")) == 0
+    tab.click("Put it back")
+  }
+
+  tab.click("Flower A")
+  tab.click("Enlarge B")
+  expect tab.texts(css("dialog .angle")) == ["136.55°"]
+  expect outlined_seeds(tab, "dialog .squeezed", lineup.heads[1])
+    == ruler.squeezed_seeds(lineup.heads[1])
 }
