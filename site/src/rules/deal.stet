@@ -4,6 +4,8 @@ import ./head { Angle, Head, Seed, full_turn, golden_angle }
 import ./packing
 import ./puzzles { Lineup, MarkedHead, Puzzle }
 import ./rings { Ring }
+import ./spirals { Counts }
+import ./wild { CountingRound, near_miss_round }
 
 pub const rounds = 10
 pub const last_field = 99_999
@@ -76,6 +78,51 @@ fn marked_head(edit rng: Rng, turn: Angle, inner: Ring, outer: Ring) -> MarkedHe
   }
 
   panic("every level has a clear ring for each of its angles")
+}
+
+// A wild field's six flowers are dealt together, so that none repeats another's counts.
+pub fn wild_flowers(field: Field) -> List<MarkedHead> {
+  claim result.size == 6
+  claim every at in 0..6 { wild.is_within_limits(at + 1, result[at]) }
+  claim every later in 0..6 {
+    every earlier in 0..later {
+      not result[earlier].answer.is_same_pair(result[later].answer)
+    }
+  }
+
+  var flowers = List<MarkedHead>()
+  for round in 1..=near_miss_round {
+    var rng = random.stream(field, rounds + round)
+    flowers.push(wild_flower(edit rng, round, flowers))
+  }
+
+  flowers
+}
+
+// Draws until a head will do, as about one in thirty does. Every head that will is as likely as any
+// other, which spreads the answers over many pairs.
+fn wild_flower(edit rng: Rng, round: CountingRound, earlier: [MarkedHead]) -> MarkedHead {
+  claim wild.is_within_limits(round, result)
+  claim every other in earlier { not other.answer.is_same_pair(result.answer) }
+
+  plot = wild.plot(round)
+  loop {
+    turn = draw(edit rng, plot.turns)
+    ring = draw(edit rng, plot.rings)
+    marked = puzzles.mark(tumbled(edit rng, head_around(ring, turn)), ring) else continue
+    is_repeat = earlier.any(other => other.answer.is_same_pair(marked.answer))
+    if wild.suits(round, marked) and is_within_reach(marked.answer) and not is_repeat {
+      return marked
+    }
+  }
+}
+
+// `Rng.between` doesn't promise the same numbers from one release of Stet to the next.
+fn draw(edit rng: Rng, range: (Int, Int)) -> Int { range.0 + rng.below(range.1 - range.0 + 1) }
+
+// Whether the sliders can be set to these counts.
+pub fn is_within_reach(counts: Counts) -> Bool {
+  lowest_guess <= counts.left <= highest_guess and lowest_guess <= counts.right <= highest_guess
 }
 
 // A head that's large enough to show how the arms carry on past the ring.

@@ -41,6 +41,9 @@ pub fn Head.mirrored(self) -> Head {
 // The size of the turn between seeds, whichever way the head grew.
 pub fn Head.growth_angle(self) -> Angle { shorter_way(@turn) }
 
+// How far the head grew from the golden angle, on either side.
+pub fn Head.error(self) -> Angle { (@growth_angle() - golden_angle).abs() }
+
 pub fn Head.is_golden(self) -> Bool {
   claim result == (@turn == 137_508 or @turn == 222_492)
 

@@ -1,6 +1,6 @@
 // What's kept of a game between visits, and the way back from that to the game.
 import json { Json }
-import ./deal { Field, highest_guess, lowest_guess }
+import ./deal { Field }
 import ./game { Game, Phase, heads_in_round }
 import ./head { Seed }
 import ./score { Outcome }
@@ -115,7 +115,7 @@ pub proof fn carrying_on_changes_nothing(game: Game, kept: KeptGame, resumed: Ga
 
 fn fits_sliders(answer: Answer) -> Bool {
   :counted(left, right, _) = answer else return true
-  lowest_guess <= left <= highest_guess and lowest_guess <= right <= highest_guess
+  deal.is_within_reach(Counts { left, right })
 }
 
 fn give(edit game: Game, answer: Answer) {

@@ -24,6 +24,15 @@ pub fn Counts.swapped(self) -> Counts {
   Counts { left: @right, right: @left }
 }
 
+// The smaller count and then the larger, which is what a player could learn by heart.
+pub fn Counts.pair(self) -> (Seed, Seed) { (min(@left, @right), max(@left, @right)) }
+
+pub fn Counts.is_same_pair(self, other: Counts) -> Bool {
+  claim result == (self == other or self == other.swapped())
+
+  @pair() == other.pair()
+}
+
 // Returns none unless every seed on the ring clearly gives the same counts.
 pub fn count(head: Head, ring: Ring) -> Counts? {
   claim every counts: Counts { (result == counts) == is_answer(head, ring, counts) }

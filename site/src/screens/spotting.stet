@@ -7,7 +7,7 @@ import ../drawing/seed_shapes
 import ../play
 import ../rules/deal { rounds }
 import ../rules/game { Game }
-import ../rules/head { Head, degrees, golden_angle }
+import ../rules/head { Head, degrees }
 import ../rules/packing
 import ../rules/puzzles { Lineup }
 
@@ -64,7 +64,7 @@ view Question() {
 }
 
 view Explanation(chosen: Head) {
-  error = degrees((chosen.growth_angle() - golden_angle).abs())
+  error = degrees(chosen.error())
 
   <h2 role="alert">
     if chosen.is_golden() {

@@ -55,9 +55,7 @@ pub view Welcome() {
           <button class="primary" aria-describedby="standing" on.click={play.carry_on()}>
             "Carry on"
           </button>
-          <p id="standing">
-            "Round {game.round} of {rounds} · {in_points(game.score())}"
-          </p>
+          <p id="standing">"Round {game.round} of {rounds} · {in_points(game.score())}"</p>
           <button aria-describedby="warning" on.click={play.start(@invitation)}>"Play"</button>
           <p id="warning">"Starts a new game, which replaces the kept one."</p>
         </div>
