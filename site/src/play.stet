@@ -48,8 +48,8 @@ fn keep_game() {
 
 // Any field but the one that has just been played.
 fn new_field() -> Field {
-  played = @current?.field else return 1 + Random.below(last_field)
-  deal.field_after(played, 1 + Random.below(last_field - 1))
+  played = @current?.field else return Field.classic(1 + Random.below(last_field))
+  Field.classic(deal.field_after(played.number, 1 + Random.below(last_field - 1)))
 }
 
 pub fn open_flower() {

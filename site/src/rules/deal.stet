@@ -14,8 +14,25 @@ pub const last_field = 99_999
 pub const lowest_guess = 2
 pub const highest_guess = 80
 
-pub type Field = Int where 1 <= it <= last_field
+pub type FieldNumber = Int where 1 <= it <= last_field
 pub type Round = Int where 1 <= it <= rounds
+
+// Each kind has its own fields, so a number alone doesn't name one.
+pub type Kind = classic | wild
+pub data Field { kind: Kind, number: FieldNumber }
+
+pub fn Field.classic(number: FieldNumber) -> Field { Field { kind: :classic, number } }
+
+pub fn Field.wild(number: FieldNumber) -> Field { Field { kind: :wild, number } }
+
+pub fn Field.number_if(self, kind: Kind) -> FieldNumber? {
+  if @kind == kind { @number } else { none }
+}
+
+// The field that a link or a kept game names, given the number that it has for each kind.
+pub fn named_field(classic_number: FieldNumber?, wild_number: FieldNumber?) -> Field? {
+  if wild_number is some(number) { Field.wild(number) } else { Field.classic(try classic_number) }
+}
 
 // These angles make tidy spirals too, but their counts aren't Fibonacci numbers. Without them, a
 // player could recite the answers without looking.
@@ -31,6 +48,7 @@ type Level =
   | counting(turns: List<Angle>, inner: Ring, outer: Ring)
   | spotting(heads: Size, seeds: Seed, tightest: u16, loosest: u16)
 
+// A wild field has these lineups too, but its own flowers to count.
 // No two counting rounds share a pair of counts, which is why the narrow oddity skips round 5.
 table level(round: Round) -> Level {
   1  => :counting([golden_angle], 60, 80)
@@ -46,7 +64,7 @@ table level(round: Round) -> Level {
 }
 
 // The field that's this many on from another, going round from the last to the first.
-pub fn field_after(played: Field, steps: Int) -> Field {
+pub fn field_after(played: FieldNumber, steps: Int) -> FieldNumber {
   require 1 <= steps < last_field
   claim result != played
   claim (result - played).floor_mod(last_field) == steps
@@ -60,12 +78,37 @@ pub fn puzzle(field: Field, round: Round) -> Puzzle {
     dealt.heads.size == if round <= 8 { 3 } else { 4 }
   }
 
-  var rng = random.stream(field, round)
+  claim if field.kind == :wild and result is :counting(marked) {
+    wild.is_within_limits(round, marked)
+  }
+
+  if field.kind == :wild and round <= near_miss_round {
+    return :counting(wild_flowers(field.number)[round - 1])
+  }
+
+  var rng = generator(field, round)
   match level(round) {
     :counting(turns, inner, outer) =>
       :counting(marked_head(edit rng, turns[rng.below(turns.size)], inner, outer))
     :spotting(heads, seeds, tightest, loosest) =>
       :spotting(lineup(edit rng, heads, seeds, tightest, loosest))
+  }
+}
+
+// Every round of every field has a generator of its own.
+fn generator(field: Field, round: Round) -> Rng {
+  match field.kind {
+    :classic => random.stream(field.number, round)
+    :wild => random.stream(field.number, rounds + round)
+  }
+}
+
+// No pair of counts is asked twice in a wild game, either way round.
+pub proof fn wild_pairs_never_repeat(number: FieldNumber, first: Round, second: Round) {
+  require first != second
+  claim if puzzle(Field.wild(number), first) is :counting(one)
+      and puzzle(Field.wild(number), second) is :counting(other) {
+    one.answer != other.answer and one.answer != other.answer.swapped()
   }
 }
 
@@ -81,7 +124,7 @@ fn marked_head(edit rng: Rng, turn: Angle, inner: Ring, outer: Ring) -> MarkedHe
 }
 
 // A wild field's six flowers are dealt together, so that none repeats another's counts.
-pub fn wild_flowers(field: Field) -> List<MarkedHead> {
+pub fn wild_flowers(number: FieldNumber) -> List<MarkedHead> {
   claim result.size == 6
   claim every at in 0..6 { wild.is_within_limits(at + 1, result[at]) }
   claim every later in 0..6 {
@@ -92,7 +135,7 @@ pub fn wild_flowers(field: Field) -> List<MarkedHead> {
 
   var flowers = List<MarkedHead>()
   for round in 1..=near_miss_round {
-    var rng = random.stream(field, rounds + round)
+    var rng = generator(Field.wild(number), round)
     flowers.push(wild_flower(edit rng, round, flowers))
   }
 

@@ -29,7 +29,7 @@ fn check_rings(turn: Angle, inner: Ring, outer: Ring) {
 }
 
 test "six rounds of counting come before four of spotting" {
-  field = each(1, 2, 777, last_field)
+  field = Field { kind: each(:classic, :wild), number: each(1, 2, 777, last_field) }
   sizes = List.filled_by(rounds, at => match puzzle(field, at + 1) {
     :counting(_) => 1
     :spotting(dealt) => dealt.heads.size
@@ -39,7 +39,7 @@ test "six rounds of counting come before four of spotting" {
 }
 
 test "no field asks for the same counts twice" {
-  field = each(1..=12)
+  field = Field { kind: each(:classic, :wild), number: each(1..=12) }
   var pairs = Set<(Int, Int)>()
   for round in 1..=6 {
     if puzzle(field, round) is :counting(marked) {
@@ -81,7 +81,7 @@ test "any field's flowers, as they're tumbled, agree with a ruler" (field: Field
 }
 
 test "the last lineup's decoys are less squeezed than the first's" {
-  field = each(1..=5)
+  field = Field { kind: each(:classic, :wild), number: each(1..=5) }
   (:spotting(first), :spotting(last)) =
     (puzzle(field, 7), puzzle(field, 10)) else panic("they're lineups")
   expect first.heads.filter_map(head => packing.tightest_squeeze(head)).all(it => it < 1100)
@@ -90,7 +90,8 @@ test "the last lineup's decoys are less squeezed than the first's" {
 
 test "the answers differ from field to field" {
   var counts = Set<Counts>(), places = Set<Size>()
-  for field in 1..=20 {
+  for number in 1..=20 {
+    field = Field.classic(number)
     if puzzle(field, 1) is :counting(marked) { _ = counts.add(marked.answer) }
     if puzzle(field, 7) is :spotting(dealt) { _ = places.add(dealt.answer) }
   }
@@ -100,8 +101,10 @@ test "the answers differ from field to field" {
 }
 
 test "the golden head can't be told by how it's rotated or mirrored" {
+  kind = each(Kind.all)
   var goldens = List<Head>()
-  for field in 1..=20 {
+  for number in 1..=20 {
+    field = Field { kind, number }
     if puzzle(field, 7) is :spotting(dealt) { goldens.push(dealt.heads[dealt.answer]) }
   }
 
@@ -131,7 +134,27 @@ fn fingerprint(fields: [Field]) -> u32 {
 // Links and kept games hold only a field's number, so what it deals can never change.
 test "fields from the first to the last deal what they always have" {
   set_time_limit(120s)
-  expect fingerprint(List.filled_by(101, at => max(1000 * at - 1, 1))) == 1_058_094_281
+  (kind, sum) = each((Kind.classic, 1_058_094_281), (Kind.wild, 524_583_869))
+  expect fingerprint(List.filled_by(101, at => Field { kind, number: max(1000 * at - 1, 1) }))
+    == sum
+}
+
+fn golden_place(field: Field, round: Round) -> Size {
+  :spotting(dealt) = puzzle(field, round) else panic("it's a spotting round")
+  dealt.answer
+}
+
+test "a classic field's lineups don't give away those of the wild field with its number" {
+  set_time_limit(5m)
+  round = each(7..=10)
+  var alike = 0
+  for number in 1..=1000 {
+    if golden_place(Field.classic(number), round) == golden_place(Field.wild(number), round) {
+      alike += 1
+    }
+  }
+
+  expect alike < 450
 }
 
 test field_after {

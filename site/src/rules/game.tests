@@ -8,7 +8,7 @@ fn answer_correctly(edit game: Game) {
 }
 
 test "a perfect game scores 1000, even if every move is made twice" {
-  var game = Game(7, true)
+  var game = Game(Field { kind: each(:classic, :wild), number: 7 }, true)
   for _ in 1..=rounds {
     answer_correctly(edit game)
     answer_correctly(edit game)
@@ -20,11 +20,11 @@ test "a perfect game scores 1000, even if every move is made twice" {
 }
 
 test "a flower can't be skipped, or answered before it has opened and closed" {
-  var game = Game(7, true)
+  var game = Game(Field.classic(7), true)
   game.advance()
   game.close_flower()
   game.estimate(Counts { left: 8, right: 13 })
-  expect game == Game(7, true)
+  expect game == Game(Field.classic(7), true)
   game.open_flower()
   game.estimate(Counts { left: 8, right: 13 })
   game.close_flower()
@@ -33,7 +33,7 @@ test "a flower can't be skipped, or answered before it has opened and closed" {
 }
 
 test "there's one second look in a round, and only that round pays for it" {
-  var game = Game(7, true)
+  var game = Game(Field.classic(7), true)
   for _ in 1..=2 {
     game.open_flower()
     expect game.phase == :glimpsing

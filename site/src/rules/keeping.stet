@@ -1,14 +1,18 @@
 // What's kept of a game between visits, and the way back from that to the game.
 import json { Json }
-import ./deal { Field }
+import ./deal { Field, FieldNumber }
 import ./game { Game, Phase, heads_in_round }
 import ./head { Seed }
 import ./score { Outcome }
 import ./spirals { Counts }
 
 // Only the player's part is kept. The puzzles are dealt again, and the points worked out again.
+//
+// It has a classic `field` or a `wild` one, as a link does. A page from before there were wild
+// fields needs `field`, so it can't mistake a wild game for a classic one.
 pub data KeptGame {
-  field: Field,
+  field: FieldNumber?,
+  wild: FieldNumber? = none,
   is_timed: Bool,
   answers: List<Answer>,
   phase: Phase,
@@ -30,7 +34,8 @@ pub fn keep(game: Game) -> KeptGame? {
   // A timed look is spent as soon as it begins, or a reload would wind its clock back.
   is_look_spent = game.is_timed and game.phase == :glimpsing
   KeptGame {
-    field: game.field,
+    field: game.field.number_if(:classic),
+    wild: game.field.number_if(:wild),
     is_timed: game.is_timed,
     answers: game.outcomes.map(answer_in),
     phase: if is_look_spent { :answering } else { game.phase },
@@ -55,9 +60,10 @@ pub fn resume(kept: KeptGame) -> Game? {
   claim if result is some(game) and game.is_timed { game.phase != :glimpsing }
 
   if not kept.answers.all(fits_sliders) { return none }
-  var game = Game(kept.field, kept.is_timed)
+  field = try deal.named_field(kept.field, kept.wild)
+  var game = Game(field, kept.is_timed)
   for at, answer in kept.answers {
-    invariant game.field == kept.field and game.is_timed == kept.is_timed
+    invariant game.field == field and game.is_timed == kept.is_timed
     invariant if is_possible(kept) {
       (if at == 0 { game.is_untouched() } else { game.phase == :revealed })
         and game.outcomes.size == at
@@ -79,8 +85,9 @@ pub fn resume(kept: KeptGame) -> Game? {
 spec fn is_possible(kept: KeptGame) -> Bool {
   answered = kept.answers.size
   can_be_answers = every at in 0..answered { can_answer(at + 1, kept.answers[at]) }
+  has_one_field = (kept.field is none) != (kept.wild is none)
 
-  can_be_answers and match kept.phase {
+  has_one_field and can_be_answers and match kept.phase {
     :waiting => answered < 6 and not kept.looked_twice
     :glimpsing => answered < 6 and not kept.is_timed
     :answering => answered < 6 or (answered < 10 and not kept.looked_twice)

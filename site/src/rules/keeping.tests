@@ -10,7 +10,7 @@ fn expect_to_come_back(game: Game) {
 
 test "a game comes back as it was after every move, except that a timed look is over" {
   set_time_limit(120s)
-  var game = Game(7, each(true, false))
+  var game = Game(Field { kind: each(:classic, :wild), number: 7 }, each(true, false))
   for round in 1..=10 {
     expect_to_come_back(game)
     for _ in 0..=round % 2 {
@@ -68,4 +68,14 @@ test is_resumed {
   counts(6), :answering, false                => true
   counts(6), :answering, true                 => false
   counts(6), :waiting, false                  => false
+}
+
+test "a kept game is of one kind, and only a classic one has the `field` that older pages read" {
+  rest = `"is_timed":true,"answers":[],"phase":"waiting","looked_twice":false}`
+  for (start, field) in [(`{"field":7,`, Field.classic(7)), (`{"wild":7,`, Field.wild(7))] {
+    expect json.encode(keep(Game(field, true))) == start + rest
+    expect resume(json.decode<KeptGame>(start + rest))?.field == field
+  }
+
+  expect resume(json.decode<KeptGame>(each(`{`, `{"field":7,"wild":7,`) + rest)) is none
 }

@@ -1,10 +1,10 @@
-import ./deal { Field }
+import ./deal { FieldNumber }
 import ./head { Head }
 import ./puzzles
 import ./ruler { check_by_ruler, count_by_the_book }
 
 // Checks a field against the limits in README.md, and returns its six answers.
-fn checked_answers(field: Field) -> List<Counts> {
+fn checked_answers(field: FieldNumber) -> List<Counts> {
   flowers = deal.wild_flowers(field)
   for at, marked in flowers {
     angle = min(marked.head.turn, 360_000 - marked.head.turn)
@@ -29,7 +29,7 @@ fn sorted_pair(counts: Counts) -> (Int, Int) {
 
 // Checks the fields from 1 up. For each round, it returns how many pairs answer it, and how many
 // fields the commonest does. slow/wild_fields.sh runs this on all of them.
-fn survey(fields: Field) -> List<(Int, Int)> {
+fn survey(fields: FieldNumber) -> List<(Int, Int)> {
   games = List.filled_by(fields, at => checked_answers(at + 1))
   List.filled_by(6, at => {
     var tally = Map<(Int, Int), Int>()
@@ -48,7 +48,7 @@ test "wild fields keep their limits, and no pair or direction is common enough t
   _ = checked_answers(99_999)
 }
 
-test "any wild field's counts agree with a ruler" (field: Field) {
+test "any wild field's counts agree with a ruler" (field: FieldNumber) {
   _ = checked_answers(field)
   for marked in deal.wild_flowers(field) {
     check_by_ruler(marked.head, marked.ring, marked.answer)

@@ -1,6 +1,6 @@
 import test_tabs { css, open_tab, wait }
 import ../picture { expect_arms, expect_ring, expect_seeds, expect_sketch }
-import ../rules/deal
+import ../rules/deal { Field }
 import ../rules/head { Side }
 import ../rules/ruler { check_by_ruler }
 import ../player { estimate, glimpse, runs_clockwise, start_game }
@@ -101,7 +101,7 @@ test "the head and the ring that are glimpsed are the ones that are counted" {
   tab = open_tab("/?field={field}")
   tab.click("Play")
   for round in 1..=6 {
-    :counting(marked) = deal.puzzle(field, round) else panic("it's a counting round")
+    :counting(marked) = deal.puzzle(Field.classic(field), round) else panic("it's a counting round")
     expect_ring(tab, marked.head, marked.ring)
     tab.click("Open the flower")
     wait(1s)

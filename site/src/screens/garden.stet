@@ -27,7 +27,7 @@ pub view Garden(played: Game) {
   var uncopied: Text? = none
 
   fn copy_challenge() {
-    link = "{window.location.origin}{window.location.pathname}?field={played.field}"
+    link = "{window.location.origin}{window.location.pathname}?field={played.field.number}"
     manner = if played.is_timed { "" } else { " with no timer" }
     challenge =
       "I scored {played.score()}{manner} in Spirals in the Sunflower. Try the same flowers: {link}"

@@ -1,6 +1,6 @@
 import test_tabs { BrowserTab, css, open_blank_tab, wait }
 import ../picture { expect_seeds, outlined_seeds }
-import ../rules/deal
+import ../rules/deal { Field }
 import ../rules/ruler
 import ../player { count_all_flowers, count_flower, shapes_in, start_game }
 
@@ -20,7 +20,7 @@ test "each lineup shows the heads that were dealt, and marks just their squeezed
   tab = start_game()
   count_all_flowers(tab)
   for round in 7..=10 {
-    :spotting(lineup) = deal.puzzle(7, round) else panic("it's a spotting round")
+    :spotting(lineup) = deal.puzzle(Field.classic(7), round) else panic("it's a spotting round")
     expect tab.count(css(".suspect")) == lineup.heads.size
     for at, head in lineup.heads { expect_seeds(tab, ".suspect:nth-child({at + 1})", head) }
     tab.click(css(".suspect:nth-child({lineup.answer + 1}) .pick"))
@@ -86,7 +86,7 @@ fn reach_last_count(tab: BrowserTab) {
 
 test "on a phone, a head is enlarged by touch or by keyboard, and put back without being picked" {
   set_time_limit(120s)
-  :spotting(lineup) = deal.puzzle(7, 7) else panic("it's a spotting round")
+  :spotting(lineup) = deal.puzzle(Field.classic(7), 7) else panic("it's a spotting round")
   (tab, is_by_touch) = (open_blank_tab(), each(true, false))
   tab.add_touch_screen()
   tab.resize(390, 800)
@@ -142,7 +142,7 @@ test "in a window of any shape, an enlarged head is as large as a counting flowe
 }
 
 test "an enlarged head gives nothing away before the pick, and shows its squeezed seeds after" {
-  :spotting(lineup) = deal.puzzle(7, 7) else panic("it's a spotting round")
+  :spotting(lineup) = deal.puzzle(Field.classic(7), 7) else panic("it's a spotting round")
   tab = start_game()
   count_all_flowers(tab)
   for at, letter in ["A", "B", "C"] {

@@ -1,6 +1,6 @@
 import test_tabs { BrowserTab, css, wait }
 import ../picture { expect_numbers }
-import ../rules/deal
+import ../rules/deal { Field }
 import ../rules/puzzles
 import ../player { coordinates, count_flower, estimate, glimpse, start_game }
 
@@ -79,7 +79,7 @@ test "skipping stops the count, and then either family can be studied" {
 }
 
 test "the arms are numbered where they cross the ring" {
-  :counting(marked) = deal.puzzle(7, 1) else panic("it's a counting round")
+  :counting(marked) = deal.puzzle(Field.classic(7), 1) else panic("it's a counting round")
   tab = start_game()
   count_flower(tab, 21, 13)
   for (choice, arms) in [("Left arms", 21), ("Right arms", 13)] {

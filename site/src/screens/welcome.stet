@@ -6,7 +6,7 @@ import ../drawing/overlays { Spirals }
 import ../drawing/seed_shapes
 import ../kept
 import ../play
-import ../rules/deal { Field, rounds }
+import ../rules/deal { Field, FieldNumber, rounds }
 import ../rules/head { Head, golden_angle }
 import ../rules/puzzles
 import ./tally { Tally }
@@ -16,7 +16,7 @@ import ./wording { in_points }
 const example =
   puzzles.mark(Head { turn: golden_angle, seeds: 280 }, 113) else panic("the ring is clear")
 
-fn linked_field() -> Field? { Field.of(try router.query("field")?.to_int()) }
+fn linked_field() -> Field? { Field.classic(try FieldNumber.of(try router.query("field")?.to_int())) }
 
 pub view Welcome() {
   var lit = lighting.complete(example.answer, :left)
@@ -66,7 +66,7 @@ pub view Welcome() {
         "Six flowers to count, and then four lineups in which only one grew at the golden angle."
       </p>
       <TimerSwitch/>
-      if @invitation is some(field) { <p>"This link deals the flowers of field {field}."</p> }
+      if @invitation is some(field) { <p>"This link deals the flowers of field {field.number}."</p> }
     </div>
   </div>
 }
