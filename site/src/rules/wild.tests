@@ -27,24 +27,22 @@ fn sorted_pair(counts: Counts) -> (Int, Int) {
   if counts.left < counts.right { (counts.left, counts.right) } else { (counts.right, counts.left) }
 }
 
-// Checks the fields from 1 up. For each round, it returns how many pairs answer it, and how many
-// fields the commonest does. slow/wild_fields.sh runs this on all of them.
-fn survey(fields: FieldNumber) -> List<(Int, Int)> {
-  games = List.filled_by(fields, at => checked_answers(at + 1))
-  List.filled_by(6, at => {
+// Checks a run of fields, and how often each answer comes in it. slow/wild_fields.sh covers them
+// all.
+fn survey(first: FieldNumber, fields: Size) {
+  games = List.filled_by(fields, at => checked_answers(first + at))
+  for at in 0..6 {
     var tally = Map<(Int, Int), Int>()
     for answers in games { tally.get_or_insert(sorted_pair(answers[at]), 0) += 1 }
-    commonest = tally.values().max() else panic("there's a field")
-    expect commonest * (if at < 5 { 10 } else { 4 }) <= fields
+    expect tally.all((_, times) => times * (if at < 5 { 10 } else { 4 }) <= fields)
     leftward = games.count(answers => answers[at].left > answers[at].right)
     expect 4 * fields <= 10 * leftward <= 6 * fields
-    (tally.size, commonest)
-  })
+  }
 }
 
 test "wild fields keep their limits, and no pair or direction is common enough to learn" {
   set_time_limit(120s)
-  _ = survey(1000)
+  survey(1, 1000)
   _ = checked_answers(99_999)
 }
 
