@@ -1,8 +1,9 @@
 import test_tabs { BrowserTab, css, open_blank_tab, open_tab, wait }
 import ./picture { expect_arms, expect_ring, expect_seeds }
+import ./rules/deal { Field }
 import ./rules/head { Head }
 import ./rules/puzzles
-import ./player { count_all_flowers, count_flower, pick_flowers, start_game }
+import ./player { count_all_flowers, count_flower, pick_flowers, play_perfectly, start_game }
 
 with test_tabs
 
@@ -51,6 +52,21 @@ test "every screen fits the width of a small phone" {
       pick_flowers(tab, ["A", "A", "A", "A"])
     },
   )
+}
+
+test "a wild game's longer header fits any phone, even at its longest" {
+  set_time_limit(120s)
+  tab = open_tab("/?wild=7")
+  tab.click("Play")
+  play_perfectly(tab, Field.wild(7), 1, 9)
+  :spotting(last) = deal.puzzle(Field.wild(7), 10) else panic("it's a spotting round")
+  tab.click(css(".suspect:nth-child({last.answer + 1}) .pick"))
+  expect tab.texts(css(".round, .score")) == ["Wild · Round 10 of 10", "1000 points"]
+  for width in [320, 360, 390, 420] {
+    tab.resize(width, 560)
+    expect not tab.overflows_horizontally(css("html"))
+      and not tab.overflows_horizontally(css(".progress"))
+  }
 }
 
 test "on a phone, a new round starts with its whole flower in view" {

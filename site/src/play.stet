@@ -2,7 +2,8 @@
 import storage
 import ./drawing/lighting { Lighting }
 import ./kept
-import ./rules/deal { Field, highest_guess, last_field, lowest_guess }
+import ./links
+import ./rules/deal { Field, Kind, highest_guess, last_field, lowest_guess }
 import ./rules/game { Game, Total }
 import ./rules/head { Side }
 import ./rules/spirals { Counts }
@@ -17,14 +18,24 @@ const shortest_glimpse = 500ms
 
 pub var current: Game? = none
 pub var is_next_game_timed = true
+pub var next_kind = links.linked_field()?.kind else Kind.classic
 pub var guess = first_guess
 pub var looked_for = 0s
 pub var lit = Lighting {}
 
-live record = storage.slot<Total>("best-score", 0)
-pub live best_score = @record.value
+live classic_record = storage.slot<Total>("best-score", 0)
+live wild_record = storage.slot<Total>("best-wild-score", 0)
+
+pub fn best_score(kind: Kind) -> Total {
+  match kind {
+    :classic => @classic_record.value
+    :wild => @wild_record.value
+  }
+}
 
 pub fn set_timed(timed: Bool) { @is_next_game_timed = timed }
+
+pub fn set_next_kind(kind: Kind) { @next_kind = kind }
 
 pub fn start(field: Field?) {
   @current = Game(field else new_field(), @is_next_game_timed)
@@ -35,6 +46,7 @@ pub fn start(field: Field?) {
 pub fn carry_on() {
   kept.refresh()
   @current = kept.load()
+  if @current is some(playing) { @next_kind = playing.field.kind }
   if @current?.outcome() is some(:counted(marked, _, _)) { show_arms(marked.answer, none) }
 
   // A browser that was killed may have kept the last answer, and lost the best score that it set.
@@ -46,10 +58,15 @@ fn keep_game() {
   if @current is some(playing) { kept.save(playing) }
 }
 
-// Any field but the one that has just been played.
+// Any field of the chosen kind but the one that has just been played.
 fn new_field() -> Field {
-  played = @current?.field else return Field.classic(1 + Random.below(last_field))
-  Field.classic(deal.field_after(played.number, 1 + Random.below(last_field - 1)))
+  number = if @current?.field is some(played) and played.kind == @next_kind {
+    deal.field_after(played.number, 1 + Random.below(last_field - 1))
+  } else {
+    1 + Random.below(last_field)
+  }
+
+  Field { kind: @next_kind, number }
 }
 
 pub fn open_flower() {
@@ -119,7 +136,12 @@ pub fn choose(choice: Size) {
 }
 
 fn record_best() {
-  if @current?.timed_score() is some(score) { @record.change(best => best = max(best, score)) }
+  playing = @current else return
+  score = playing.timed_score() else return
+  match playing.field.kind {
+    :classic => @classic_record.change(best => best = max(best, score))
+    :wild => @wild_record.change(best => best = max(best, score))
+  }
 }
 
 pub fn advance() {

@@ -1,5 +1,6 @@
 // Steps that the page tests share.
 import test_tabs { BrowserTab, css, open_tab, wait }
+import ./rules/deal { Field, Round }
 
 // Starts field 7.
 pub fn start_game() -> BrowserTab {
@@ -40,6 +41,18 @@ pub fn pick_flowers(tab: BrowserTab, letters: [Str]) {
   for at, letter in letters {
     tab.click("Flower {letter}")
     tab.click(if at == 3 { "See your garden" } else { "Next round" })
+  }
+}
+
+// Gives the dealt answer to each of these rounds, and moves on from it.
+pub fn play_perfectly(tab: BrowserTab, field: Field, first: Round, last: Round) {
+  for round in first..=last {
+    match deal.puzzle(field, round) {
+      :counting(marked) => count_flower(tab, marked.answer.left, marked.answer.right)
+      :spotting(lineup) => tab.click("Flower {["A", "B", "C", "D"][lineup.answer]}")
+    }
+
+    tab.click(if round == 10 { "See your garden" } else { "Next round" })
   }
 }
 

@@ -1,5 +1,6 @@
 .garden { display: grid; gap: 1.25rem; justify-items: center; padding-top: max(1rem, 50dvh - 23rem); text-align: center }
 .garden .panel { gap: 0.5rem }
+.garden :global(.switches) { justify-content: center }
 h2 { outline: none }
 
 .bed { display: grid; grid-template-columns: repeat(10, minmax(0, 1fr)); width: min(100%, 68rem); margin: 0; padding: 0; list-style: none }

@@ -1,13 +1,12 @@
 // The end of a game, where each round has grown into a sunflower as tall as its score.
-import browser
 import widgets/toasts
 import ../drawing/plant { Plant }
+import ../links
 import ../play
-import ../rules/deal { Field }
 import ../rules/game { Game, top_score }
 import ../rules/score { Outcome }
 import ../sharing { Sharing }
-import ./timer_switch { TimerSwitch }
+import ./switches { Switches }
 
 table rank(total: Int) -> Str {
   0..=399   => "Seedling"
@@ -25,12 +24,13 @@ fn caption(outcome: Outcome) -> Text {
 
 pub view Garden(played: Game) {
   var uncopied: Text? = none
+  live best = play.best_score(played.field.kind)
+  live place = if played.field.kind == :wild { " on a wild field" } else { "" }
 
   fn copy_challenge() {
-    link = "{window.location.origin}{window.location.pathname}?field={played.field.number}"
+    link = links.link_to(played.field)
     manner = if played.is_timed { "" } else { " with no timer" }
-    challenge =
-      "I scored {played.score()}{manner} in Spirals in the Sunflower. Try the same flowers: {link}"
+    challenge = "I scored {played.score()}{@place}{manner} in Spirals in the Sunflower. Try the same flowers: {link}"
     if await Sharing.copy_text(challenge) is :copied {
       @uncopied = none
       toasts.show("Copied a link to these flowers.", kind: :success)
@@ -44,7 +44,7 @@ pub view Garden(played: Game) {
       <h2 class="headline" tabindex="-1" autofocus>{rank(played.score())}</h2>
       <p class="points">
         <strong>"{played.score()} of {top_score} points"</strong>
-        if play.best_score > 0 { " · Your best against the timer is {play.best_score}" }
+        if @best > 0 { " · Your best against the timer{@place} is {@best}" }
       </p>
     </div>
     <ol class="bed" aria-label="Points by round">
@@ -65,6 +65,6 @@ pub view Garden(played: Game) {
         "This browser wouldn’t copy it, so here it is" <input readonly value={challenge}/>
       </label>
     }
-    <TimerSwitch/>
+    <Switches/>
   </div>
 }

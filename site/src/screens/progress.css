@@ -9,3 +9,13 @@
 @media (max-width: 62rem) {
   .progress { order: 1; gap: 0; width: 100%; justify-content: space-between }
 }
+
+/* On a phone, the pips give way to a wild game's longer words. */
+@media (max-width: 26rem) {
+  .wild .pips { gap: 0.125rem }
+  .wild .pips i { width: 0.45rem; height: 0.45rem }
+}
+
+@media (max-width: 22.4rem) {
+  .wild .pips { display: none }
+}

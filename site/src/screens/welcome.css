@@ -3,3 +3,6 @@
 .choices button { min-height: 2.9rem; font-size: 1rem }
 #standing { color: var(--foreground); font-weight: 600 }
 #warning { font-size: 0.875rem }
+
+/* This keeps its height when its words go, so that the Wild switch stays under the pointer. */
+.invitation { min-height: 1lh }

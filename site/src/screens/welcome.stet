@@ -1,26 +1,30 @@
 // The first screen, where a flower shows the player what to look for.
-import router
 import ../drawing/flower { Flower, Seeds }
 import ../drawing/lighting { Lighting }
 import ../drawing/overlays { Spirals }
 import ../drawing/seed_shapes
 import ../kept
+import ../links
 import ../play
-import ../rules/deal { Field, FieldNumber, rounds }
+import ../rules/deal { Field }
 import ../rules/head { Head, golden_angle }
 import ../rules/puzzles
 import ./tally { Tally }
-import ./timer_switch { TimerSwitch }
-import ./wording { in_points }
+import ./switches { Switches }
+import ./wording { in_points, round_of }
 
 const example =
   puzzles.mark(Head { turn: golden_angle, seeds: 280 }, 113) else panic("the ring is clear")
 
-fn linked_field() -> Field? { Field.classic(try FieldNumber.of(try router.query("field")?.to_int())) }
+// The link's field, unless the Wild switch is set against it.
+fn invited_field() -> Field? {
+  field = try links.linked_field()
+  if field.kind == play.next_kind { field } else { none }
+}
 
 pub view Welcome() {
   var lit = lighting.complete(example.answer, :left)
-  live invitation = linked_field()
+  live invitation = invited_field()
   live kept_game = kept.load()
   live outlines = seed_shapes.outlines(example.head)
 
@@ -55,7 +59,7 @@ pub view Welcome() {
           <button class="primary" aria-describedby="standing" on.click={play.carry_on()}>
             "Carry on"
           </button>
-          <p id="standing">"Round {game.round} of {rounds} · {in_points(game.score())}"</p>
+          <p id="standing">"{round_of(game)} · {in_points(game.score())}"</p>
           <button aria-describedby="warning" on.click={play.start(@invitation)}>"Play"</button>
           <p id="warning">"Starts a new game, which replaces the kept one."</p>
         </div>
@@ -65,8 +69,15 @@ pub view Welcome() {
       <p>
         "Six flowers to count, and then four lineups in which only one grew at the golden angle."
       </p>
-      <TimerSwitch/>
-      if @invitation is some(field) { <p>"This link deals the flowers of field {field.number}."</p> }
+      <Switches/>
+      if links.linked_field() is not none {
+        <p class="invitation">
+          if @invitation is some(field) {
+            name = if field.kind == :wild { "wild field" } else { "field" }
+            "This link deals the flowers of {name} {field.number}."
+          }
+        </p>
+      }
     </div>
   </div>
 }

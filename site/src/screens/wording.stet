@@ -1,4 +1,11 @@
 // Phrases that several screens share.
+import ../rules/deal { rounds }
+import ../rules/game { Game }
+
+pub fn round_of(game: Game) -> Text {
+  kind = if game.field.kind == :wild { "Wild · " } else { "" }
+  "{kind}Round {game.round} of {rounds}"
+}
 
 // `with_noun` would put a comma in 1000.
 pub fn in_points(points: Int) -> Text {

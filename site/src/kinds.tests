@@ -1,0 +1,191 @@
+// Choosing, keeping and sharing a game's kind.
+import test_tabs { BrowserTab, css, open_tab }
+import ./picture { expect_seeds }
+import ./player { count_all_flowers, count_flower, pick_flowers, play_blindly, play_perfectly }
+import ./rules/deal { Field }
+
+with test_tabs
+
+const wild_7 = Field.wild(7)
+
+fn challenge(tab: BrowserTab) -> Text {
+  tab.click("Challenge a friend")
+  tab.copied() else panic("the challenge was copied")
+}
+
+fn bests(tab: BrowserTab) -> List<Text> {
+  [tab.stored(:local, "best-score") else "none", tab.stored(:local, "best-wild-score") else "none"]
+}
+
+fn link_lines(tab: BrowserTab) -> List<Text> {
+  tab.texts(css("p")).filter(line => line.starts_with("This link"))
+}
+
+// Opens the round's flower, which has to be this field's.
+fn expect_flower(tab: BrowserTab, field: Field, round: Int) {
+  :counting(marked) = deal.puzzle(field, round) else panic("it's a counting round")
+  kind = if field.kind == :wild { "Wild · " } else { "" }
+  expect tab.texts(css(".round")) == ["{kind}Round {round} of 10"]
+  tab.click("Open the flower")
+  expect_seeds(tab, ".flower", marked.head)
+}
+
+test "each kind has its own best score, and the one from before wild fields is classic" {
+  set_time_limit(120s)
+  tab = open_tab("/")
+  tab.store(:local, "best-score", "700")
+  tab.visit("/?wild=7")
+  expect tab.is_checked("Wild")
+  tab.click("Play")
+  play_perfectly(tab, wild_7, 1, 10)
+  expect tab.texts(css(".points"))
+    == ["1000 of 1000 points · Your best against the timer on a wild field is 1000"]
+  copied = challenge(tab)
+  expect copied.starts_with("I scored 1000 on a wild field in Spirals in the Sunflower.")
+  expect copied.ends_with("/?wild=7")
+  tab.visit("/?field=7")
+  tab.click("Play")
+  count_all_flowers(tab)
+  pick_flowers(tab, ["A", "B", "B", "A"])
+  for _ in 1..=2 {
+    expect tab.texts(css(".points")) == ["600 of 1000 points · Your best against the timer is 700"]
+    tab.click("Wild")
+  }
+
+  expect bests(tab) == ["700", "1000"]
+}
+
+test "an untimed wild game sets no best, and is shared as it was played, whatever the switches say" {
+  :spotting(last) = deal.puzzle(wild_7, 10) else panic("it's a spotting round")
+  tab = open_tab("/?wild=7")
+  tab.click("No timer")
+  tab.click("Play")
+  play_perfectly(tab, wild_7, 1, 9)
+  tab.click(if last.answer == 0 { "Flower B" } else { "Flower A" })
+  tab.click("See your garden")
+  tab.click("No timer")
+  tab.click("Wild")
+  expect not tab.is_checked("No timer") and not tab.is_checked("Wild")
+  copied = challenge(tab)
+  expect copied.starts_with(
+    "I scored 900 on a wild field with no timer in Spirals in the Sunflower."
+  )
+  expect copied.ends_with("/?wild=7") and bests(tab) == ["none", "none"]
+}
+
+test "a wild game carries on as wild from a classic link" {
+  tab = open_tab("/?wild=7")
+  tab.click("Play")
+  play_perfectly(tab, wild_7, 1, 2)
+  tab.visit("/?field=7")
+  expect tab.texts(css("#standing")) == ["Wild · Round 3 of 10 · 200 points"]
+  expect not tab.is_checked("Wild")
+  tab.click("Carry on")
+  expect_flower(tab, wild_7, 3)
+}
+
+test "a game that was kept before there were wild fields carries on as classic" {
+  tab = open_tab("/")
+  tab.store(
+    :unsent,
+    "kept-game",
+    `{"field":7,"is_timed":true,"answers":[{"counted":[20,13,false]},{"counted":[19,11,false]}],`
+      + `"phase":"waiting","looked_twice":false}`,
+  )
+  tab.visit(each("/", "/?wild=7"))
+  expect tab.texts(css("#standing")) == ["Round 3 of 10 · 190 points"]
+  tab.click("Carry on")
+  count_flower(tab, 10, 10)
+  expect tab.texts(css(".round, .count")) == ["Round 3 of 10", "34", "21"]
+}
+
+test "a game that's carried on keeps its kind to its garden, whatever the link and the switch said" {
+  set_time_limit(120s)
+  (link, other_link, field, saved) = each(
+    ("/?wild=7", "/?field=7", Field.wild(7), "none 1000"),
+    ("/?field=7", "/?wild=7", Field.classic(7), "1000 none"),
+  )
+  tab = open_tab(link)
+  tab.click("Play")
+  tab.visit(other_link)
+  tab.click("Carry on")
+  always(() => not tab.is_visible(css("[role=switch]")), () => play_perfectly(tab, field, 1, 9))
+  play_perfectly(tab, field, 10, 10)
+  expect tab.is_checked("Wild") == (field.kind == :wild)
+  expect bests(tab).join(" ") == saved and challenge(tab).ends_with(link)
+}
+
+test "a valid wild link wins over a classic one, and an invalid one is ignored" {
+  (query, field, name) = each(
+    ("field=7&wild=9", Field.wild(9), "wild field 9"),
+    ("wild=99999&field=7", Field.wild(99_999), "wild field 99999"),
+    ("field=x&wild=1", Field.wild(1), "wild field 1"),
+    ("field=7&wild=0", Field.classic(7), "field 7"),
+    ("field=7&wild=100000", Field.classic(7), "field 7"),
+    ("field=7&wild=x", Field.classic(7), "field 7"),
+    ("field=7&wild=", Field.classic(7), "field 7"),
+  )
+  tab = open_tab("/?{query}")
+  expect link_lines(tab) == ["This link deals the flowers of {name}."]
+  expect tab.is_checked("Wild") == (field.kind == :wild)
+  tab.click("Play")
+  expect_flower(tab, field, 1)
+}
+
+test "the switch is off without a valid wild link, and says what it means" {
+  tab = open_tab(each("/", "/?wild=0"))
+  expect not tab.is_checked("Wild") and link_lines(tab).is_empty()
+  expect tab.has_text(css("#wild-meaning"), "can’t be learned by heart")
+}
+
+test "a switch that's set against the link deals a random field of its own kind" {
+  (link, header, parameter) =
+    each(("/?field=7", "Wild · Round 1 of 10", "wild"), ("/?wild=7", "Round 1 of 10", "field"))
+  tab = open_tab(link)
+  tab.click("Wild")
+  tab.click("Greenhouse")
+  tab.click("Field")
+  expect link_lines(tab).is_empty()
+  tab.click("Play")
+  expect tab.texts(css(".round")) == [header]
+  play_blindly(tab)
+  copied = challenge(tab)
+  expect copied.contains("/?{parameter}=") and not copied.ends_with("=7")
+}
+
+test "a switch that's set back takes up the link again" {
+  tab = open_tab("/?field=7")
+  tab.click("Wild")
+  tab.click("Wild")
+  expect link_lines(tab) == ["This link deals the flowers of field 7."]
+  tab.click("Play")
+  count_flower(tab, 10, 10)
+  expect tab.texts(css(".round, .count")) == ["Round 1 of 10", "21", "13"]
+}
+
+test "the garden's switch sets the next game's kind" {
+  set_time_limit(120s)
+  tab = open_tab("/?wild=7")
+  tab.click("Play")
+  for (is_switched, header) in [(false, "Wild · "), (true, ""), (true, "Wild · ")] {
+    play_blindly(tab)
+    if is_switched { tab.click("Wild") }
+    tab.click("Play a new field")
+    expect tab.texts(css(".round")) == ["{header}Round 1 of 10"]
+  }
+}
+
+test "games of both kinds in two tabs keep their own bests, and the one that moved last is kept" {
+  set_time_limit(120s)
+  (wild, classic) = (open_tab("/?wild=7"), open_tab("/?field=7"))
+  wild.click("Play")
+  classic.click("Play")
+  play_perfectly(wild, wild_7, 1, 9)
+  count_all_flowers(classic)
+  expect open_tab("/").texts(css("#standing")) == ["Round 7 of 10 · 600 points"]
+  pick_flowers(classic, ["C", "A", "A", "A"])
+  play_perfectly(wild, wild_7, 10, 10)
+  expect bests(wild) == ["900", "1000"]
+  expect classic.texts(css(".points"))
+    == ["900 of 1000 points · Your best against the timer is 900"]
+}
