@@ -1,6 +1,6 @@
 #!/bin/sh
 # Deals the six flowers of all 99999 wild fields, and checks their limits and how often each pair
-# comes. It takes about seven minutes. Run it after any change to dealing or counting.
+# comes. It takes about two minutes on four cores. Run it after any change to dealing or counting.
 set -e
 cd "$(dirname "$0")/.."
 

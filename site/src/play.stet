@@ -6,6 +6,7 @@ import ./links
 import ./rules/deal { Field, Kind, highest_guess, last_field, lowest_guess }
 import ./rules/game { Game, Total }
 import ./rules/head { Side }
+import ./rules/puzzles { MarkedHead }
 import ./rules/spirals { Counts }
 
 pub const glimpse_time = 6s
@@ -22,6 +23,9 @@ pub var next_kind = links.linked_field()?.kind else Kind.classic
 pub var guess = first_guess
 pub var looked_for = 0s
 pub var lit = Lighting {}
+
+// This is on show in place of the head that was asked. It's no part of the game, and isn't kept.
+pub var regrown: MarkedHead? = none
 
 live classic_record = storage.slot<Total>("best-score", 0)
 live wild_record = storage.slot<Total>("best-wild-score", 0)
@@ -127,6 +131,12 @@ pub fn show_arms(answer: Counts, focus: Side?) {
   @lit = lighting.complete(answer, focus)
 }
 
+// Regrows a near miss at the golden angle, or goes back to it.
+pub fn swap_heads(asked: MarkedHead) {
+  @regrown = if @regrown is none { @current?.regrown() } else { none }
+  show_arms(@regrown?.answer else asked.answer, @lit.focus)
+}
+
 pub fn choose(choice: Size) {
   if edit @current is some(playing) { playing.choose(choice) }
 
@@ -146,6 +156,7 @@ fn record_best() {
 
 pub fn advance() {
   if edit @current is some(playing) { playing.advance() }
+  @regrown = none
   @guess = first_guess
   keep_game()
 }

@@ -1,9 +1,10 @@
 // One game, from its first round to its last. A move that's out of turn does nothing.
 import json { Json }
 import ./deal { Field, Round, rounds }
-import ./puzzles { Puzzle }
+import ./puzzles { MarkedHead, Puzzle }
 import ./score { Outcome, round_points }
 import ./spirals { Counts }
+import ./wild
 
 pub const top_score = rounds * round_points
 
@@ -122,6 +123,15 @@ pub fn Game.outcome(self) -> Outcome? {
   claim if result is some(outcome) { asked(outcome) == @puzzle }
 
   @outcomes.get(@round - 1)
+}
+
+// The golden head to compare a wild field's near miss with, once that has been answered.
+pub fn Game.regrown(self) -> MarkedHead? {
+  claim if result is not none { @field.kind == :wild and @round == 6 and @phase == :revealed }
+
+  if @field.kind != :wild or @round != wild.near_miss_round { return none }
+  some(:counted(marked, _, _)) = @outcome() else return none
+  wild.regrown(marked)
 }
 
 pub fn Game.can_look_again(self) -> Bool {

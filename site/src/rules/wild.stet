@@ -1,5 +1,5 @@
 // Which flowers a wild field may ask the player to count.
-import ./head { Angle, degree, golden_angle }
+import ./head { Angle, Head, degree, full_turn, golden_angle, half_turn }
 import ./puzzles { MarkedHead }
 import ./rings { Ring }
 import ./spirals { Counts }
@@ -29,6 +29,20 @@ pub fn suits(round: CountingRound, marked: MarkedHead) -> Bool {
   if round == near_miss_round { return not marked.answer.is_same_pair(golden_counts) }
   (fewer, more) = marked.answer.pair()
   marked.head.error() > degree and 13 * fewer <= 10 * more <= 30 * fewer
+}
+
+// The head as it would have grown at the golden angle, or none if its ring wouldn't be clear.
+pub fn regrown(marked: MarkedHead) -> MarkedHead? {
+  claim if result is some(golden) {
+    golden.head.is_golden()
+      and golden.ring == marked.ring
+      and golden.head.seeds == marked.head.seeds
+      and golden.head.rotation == marked.head.rotation
+      and (golden.head.turn > 180_000) == (marked.head.turn > 180_000)
+  }
+
+  turn = if marked.head.turn > half_turn { full_turn - golden_angle } else { golden_angle }
+  puzzles.mark(Head { ..marked.head, turn }, marked.ring)
 }
 
 // What a wild round promises. The numbers here are README.md's, and are written out so that a

@@ -16,6 +16,7 @@ fn checked_answers(field: FieldNumber) -> List<Counts> {
       expect 1.3 <= F64(more) / F64(fewer) <= 3.0
     } else {
       expect 136_508 <= angle <= 138_508 and (fewer, more) != (34, 55)
+      expect regrown(marked)?.answer.pair() == (34, 55)
     }
   }
 
@@ -76,4 +77,12 @@ test "a near miss is only asked if its counts aren't the golden head's" {
   )
   expect near_miss(turn).answer == Counts { left, right }
   expect suits(6, near_miss(turn)) == is_asked
+}
+
+test "a near miss is regrown with its own mirroring" {
+  head = near_miss(137_788)
+  expect head.head.error() == 280 and regrown(head)?.answer == Counts { left: 34, right: 55 }
+  mirrored = puzzles.mark(head.head.mirrored(), 180) else panic("the ring is clear")
+  expect mirrored.head.error() == 280 and mirrored.answer == Counts { left: 34, right: 47 }
+  expect regrown(mirrored)?.answer == Counts { left: 55, right: 34 }
 }

@@ -16,36 +16,39 @@ import ./verdict { Verdict }
 
 const rounds_with_samples = 2
 
-table flower_label(phase: Phase) -> Str {
-  :waiting               => "A closed sunflower"
-  :glimpsing             => "An open sunflower with a marked ring"
-  :answering             => "A closed sunflower with a sketch of your estimate"
-  :revealed or :finished => "The sunflower with its arms colored in"
+table flower_label(phase: Phase, is_regrown: Bool) -> Str {
+  _                      | true => "The sunflower regrown at the golden angle"
+  :waiting               | _    => "A closed sunflower"
+  :glimpsing             | _    => "An open sunflower with a marked ring"
+  :answering             | _    => "A closed sunflower with a sketch of your estimate"
+  :revealed or :finished | _    => "The sunflower with its arms colored in"
 }
 
 pub view Counting(playing: Game, marked: MarkedHead) {
-  live outlines = seed_shapes.outlines(marked.head)
+  live shown = play.regrown else marked
+  live outlines = seed_shapes.outlines(@shown.head)
   live phase = playing.phase
+  live is_regrown = play.regrown is not none
   has_samples = playing.round <= rounds_with_samples
 
   // In a small window, reaching the button that opens the flower scrolls the flower away.
   task show_flower {
-    restart on @phase
+    restart on @phase, @is_regrown
 
     if @phase is :glimpsing | :revealed { Window.scroll_into_view("flower") }
   }
 
   <div class="scene">
-    <Flower id="flower" head={marked.head} label={flower_label(playing.phase)}>
+    <Flower id="flower" head={marked.head} label={flower_label(playing.phase, @is_regrown)}>
       <Bud is_shut={playing.phase is :waiting | :answering}>
-        <Seeds head={marked.head} outlines={@outlines}/>
+        <Seeds head={@shown.head} outlines={@outlines}/>
         if has_samples and playing.phase == :glimpsing { <SampleArms marked={marked}/> }
       </Bud>
       if playing.phase == :answering {
         <Sketch head={marked.head} ring={marked.ring} guess={play.guess}/>
       }
       if playing.phase == :revealed {
-        <Spirals marked={marked} outlines={@outlines} lit={play.lit}/>
+        <Spirals marked={@shown} outlines={@outlines} lit={play.lit}/>
       } else {
         <MarkedRing head={marked.head} ring={marked.ring}/>
       }
@@ -59,6 +62,7 @@ pub view Counting(playing: Game, marked: MarkedHead) {
           outcome = playing.outcome() else return
           if outcome is :counted(_, guess, looked_twice) {
             <Verdict
+              playing={playing}
               marked={marked}
               guess={guess}
               looked_twice={looked_twice}

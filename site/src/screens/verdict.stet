@@ -1,37 +1,76 @@
 // What the player is told after estimating.
 import ../play
-import ../rules/head { Head, Side, degrees }
+import ../rules/game { Game }
+import ../rules/head { Angle, Head, Side, degrees, golden_angle }
 import ../rules/puzzles { MarkedHead }
 import ../rules/score { estimate_points }
 import ../rules/spirals { Counts }
 import ./tally { ArmChooser, Tally }
 import ./wording { in_points }
 
-pub view Verdict(marked: MarkedHead, guess: Counts, looked_twice: Bool, points: Int) {
+// The guess and its points are for the head that was asked, so they go while another is on show.
+pub view Verdict(
+  playing: Game,
+  marked: MarkedHead,
+  guess: Counts,
+  looked_twice: Bool,
+  points: Int,
+) {
   live is_counting = play.color_in.running
+  live is_regrown = play.regrown is not none
+  live can_regrow = playing.regrown() is not none
 
   <h2 aria-live="polite">
-    if @is_counting { "Counting…" } else { {headline(guess, marked.answer)} }
+    if @is_counting {
+      "Counting…"
+    } else if @is_regrown {
+      "Had it been golden"
+    } else {
+      {headline(guess, marked.answer)}
+    }
   </h2>
   <Tally lit={play.lit}>
     view note(side) {
-      "You said {guess.toward(side)}"
-      if not @is_counting {
-        " · +{estimate_points(guess.toward(side), marked.answer.toward(side))}"
+      if @is_regrown {
+        "on the golden head"
+      } else {
+        "You said {guess.toward(side)}"
+        if not @is_counting {
+          " · +{estimate_points(guess.toward(side), marked.answer.toward(side))}"
+        }
       }
     }
   </Tally>
   if @is_counting {
     <button autofocus on.click={play.show_arms(marked.answer, none)}>"Skip"</button>
   } else {
-    <ArmChooser focus={play.lit.focus} on.choose={play.show_arms(marked.answer, value)}/>
-    <p class="points">
-      <strong>{in_points(points)}</strong>
-      if looked_twice {
-        ", after {won(guess, marked.answer) - points} off for a second look"
-      }
-    </p>
-    <p class="lesson">{lesson(marked)}</p>
+    <ArmChooser
+      focus={play.lit.focus}
+      on.choose={play.show_arms(play.regrown?.answer else marked.answer, value)}
+    />
+    if @is_regrown {
+      <p class="regrown">"Regrown at {exactly(golden_angle)}"</p>
+      <p class="lesson">"You didn’t count this one. Press again to go back."</p>
+    } else {
+      <p class="points">
+        <strong>{in_points(points)}</strong>
+        if looked_twice {
+          ", after {won(guess, marked.answer) - points} off for a second look"
+        }
+      </p>
+      <p class="lesson">
+        if playing.field.kind == :wild {
+          {wild_lesson(marked.head, @can_regrow)}
+        } else {
+          {lesson(marked)}
+        }
+      </p>
+    }
+    if @can_regrow {
+      <button aria-pressed={@is_regrown} on.click={play.swap_heads(marked)}>
+        "At the golden angle"
+      </button>
+    }
     <button class="primary" autofocus on.click={play.advance()}>"Next round"</button>
   }
 }
@@ -60,6 +99,13 @@ fn lesson(marked: MarkedHead) -> Text {
     "This oddity grew at {angle}°. Its counts are from another series in which each is the sum of the last two: {terms}…"
   }
 }
+
+fn wild_lesson(head: Head, is_near_miss: Bool) -> Text {
+  error = if is_near_miss { ", just {exactly(head.error())} off golden" } else { "" }
+  "This one grew at {exactly(head.growth_angle())}{error}."
+}
+
+fn exactly(angle: Angle) -> Text { "{degrees(angle).to_fixed(3)}°" }
 
 // The rising series of sums that has both counts in it, and one term more.
 fn series(counts: Counts) -> List<Int> {

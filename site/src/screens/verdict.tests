@@ -1,8 +1,8 @@
-import test_tabs { BrowserTab, css, wait }
-import ../picture { expect_numbers }
+import test_tabs { BrowserTab, css, open_tab, wait }
+import ../picture { expect_arms, expect_numbers, expect_ring, expect_seeds }
 import ../rules/deal { Field }
 import ../rules/puzzles
-import ../player { coordinates, count_flower, estimate, glimpse, start_game }
+import ../player { coordinates, count_flower, estimate, glimpse, play_perfectly, start_game }
 
 with test_tabs
 
@@ -119,4 +119,133 @@ test "the lesson gives the angle and the series of the flower at hand" {
   expect tab.texts(css(".count")) == ["19", "11"]
   expect tab.has_text(css(".lesson"), "132.2°")
     and tab.has_text(css(".lesson"), ": 3, 8, 11, 19, 30…")
+}
+
+const regrow = "At the golden angle"
+
+fn wild_flower(number: Int, round: Int) -> MarkedHead {
+  :counting(marked) = deal.puzzle(Field.wild(number), round) else panic("it's a counting round")
+  marked
+}
+
+fn at_near_miss(number: Int) -> BrowserTab {
+  tab = open_tab("/?wild={number}")
+  tab.click("Play")
+  play_perfectly(tab, Field.wild(number), 1, 5)
+  tab
+}
+
+fn expect_on_show(tab: BrowserTab, marked: MarkedHead) {
+  expect_seeds(tab, ".flower", marked.head)
+  expect_ring(tab, marked.head, marked.ring)
+  for side in Side.all { expect_arms(tab, marked, side, marked.answer.toward(side)) }
+  expect tab.texts(css(".count")) == ["{marked.answer.left}", "{marked.answer.right}"]
+}
+
+test "a wild count's result gives its angle and no series, and nothing shows before its time" {
+  set_time_limit(120s)
+  tab = open_tab("/?wild=7")
+  tab.click("Play")
+  for at, angle in [
+    "78.634°",
+    "158.107°",
+    "84.307°",
+    "76.268°",
+    "104.782°",
+    "138.044°, just 0.536° off golden",
+  ] {
+    always(
+      () => not tab.has_text(css("main"), "°") and not tab.is_visible(regrow),
+      () => {
+        glimpse(tab)
+        estimate(tab, 20, 20)
+        wait(1s)
+      },
+    )
+    wait(10s)
+    expect tab.texts(css(".lesson")) == ["This one grew at {angle}."]
+    expect tab.is_visible(regrow) == (at == 5)
+    expect_on_show(tab, wild_flower(7, at + 1))
+    tab.click("Next round")
+  }
+}
+
+test "a classic round 6 can't be regrown" {
+  tab = start_game()
+  play_perfectly(tab, Field.classic(7), 1, 5)
+  count_flower(tab, 55, 34)
+  expect tab.is_visible("Next round") and not tab.is_visible(regrow)
+}
+
+test "a near miss's lesson gives its error on either side of golden, mirrored or not" {
+  (turn, words) = each((137_788, "137.788°, just 0.280°"), (222_592, "137.408°, just 0.100°"))
+  expect wild_lesson(Head { turn, seeds: 590 }, true) == "This one grew at {words} off golden."
+}
+
+test "a near miss is regrown in place, without the guess or its points, and then comes back" {
+  set_time_limit(120s)
+  (number, turn, left, right) = each((7, 137_508, 34, 55), (11, 222_492, 55, 34))
+  (tab, asked) = (at_near_miss(number), wild_flower(number, 6))
+  golden = puzzles.mark(Head { ..asked.head, turn }, asked.ring) else panic("the ring is clear")
+  count_flower(tab, asked.answer.left, asked.answer.right)
+  before = tab.screen()
+  tab.click(regrow)
+  expect tab.texts(css(".count")) == ["{left}", "{right}"]
+  expect_on_show(tab, golden)
+  expect tab.attribute(regrow, "aria-pressed") == "true" and tab.is_focused(regrow)
+  expect tab.texts(css(".score")) == ["600 points"]
+  for words in ["Exactly right", "You said", "+50", "points", "off golden"] {
+    expect before.contains(words) and not tab.has_text(css("main"), words)
+  }
+
+  // It's still the regrown head after a visit to the greenhouse, and when one family is studied.
+  tab.click("Greenhouse")
+  tab.click("Field")
+  tab.click("Right arms")
+  expect_numbers(tab, golden, right)
+  expect not tab.has_text(css("main"), "You said")
+  wait(1s)
+  tab.click(regrow)
+  expect_numbers(tab, asked, asked.answer.right)
+  tab.click("Both")
+  expect_on_show(tab, asked)
+  expect tab.screen() == before
+}
+
+test "a reload returns to the near miss that was asked" {
+  set_time_limit(120s)
+  (tab, asked) = (at_near_miss(7), wild_flower(7, 6))
+  count_flower(tab, 13, 60)
+  tab.click(regrow)
+  tab.reload()
+  tab.click("Carry on")
+  expect_on_show(tab, asked)
+  expect tab.texts(css(".score, .count, .points")) == ["600 points", "13", "60", "100 points"]
+  expect tab.attribute(regrow, "aria-pressed") == "false"
+}
+
+test "a regrown head is left behind with its round" {
+  set_time_limit(120s)
+  tab = at_near_miss(7)
+  count_flower(tab, 13, 60)
+  tab.click(regrow)
+  tab.click("Next round")
+  play_perfectly(tab, Field.wild(7), 7, 10)
+  expect tab.texts(css(".bed small"))[5] == "13 & 60"
+  tab.click("Play a new field")
+  count_flower(tab, 2, 2)
+  expect tab.texts(css(".note")) == ["You said 2 · +0", "You said 2 · +0"]
+}
+
+test "in a small window, the head is in view when it's regrown" {
+  set_time_limit(120s)
+  tab = at_near_miss(7)
+  count_flower(tab, 13, 60)
+  for (width, height) in [(320, 330), (340, 560), (667, 331)] {
+    tab.resize(width, height)
+    tab.click(regrow)
+    wait(600ms)
+    disk = tab.bounding_box(css(".disk"))
+    expect disk.y >= 0.0 and disk.y + disk.height <= F64(height)
+  }
 }
