@@ -106,9 +106,10 @@ fn generator(field: Field, round: Round) -> Rng {
 // No pair of counts is asked twice in a wild game, either way round.
 pub proof fn wild_pairs_never_repeat(number: FieldNumber, first: Round, second: Round) {
   require first != second
-  claim if puzzle(Field.wild(number), first) is :counting(one)
-      and puzzle(Field.wild(number), second) is :counting(other) {
-    one.answer != other.answer and one.answer != other.answer.swapped()
+  claim if puzzle(Field.wild(number), first) returns :counting(one) {
+    if puzzle(Field.wild(number), second) returns :counting(other) {
+      one.answer != other.answer and one.answer != other.answer.swapped()
+    }
   }
 }
 
