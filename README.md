@@ -15,6 +15,7 @@ It's HTML and SVG, written in Stet, whose pages are experimental. It has only be
 
     stet run --watch       # serves it at http://127.0.0.1:8080
     stet test --scripts    # runs the tests, some of which need Chromium
+    slow/wild_fields.sh    # deals every wild field's six flowers, in a few minutes
     stet prove             # proves the claims
     stet release           # writes the site to site/dist
 
@@ -80,35 +81,41 @@ The browser keeps the game after every move. **Carrying on never takes back an a
 - **Rotating a head keeps its counts, and mirroring swaps them,** for every head, ring and angle. Neither changes whether a ring can be used.
 - **The squeezed seeds are found,** all of them and no others.
 - **A lineup has exactly one golden head, which is its answer.** There's at least one other, and all have the same number of seeds. The others are wrong by a degree at most, and a fifth or more of their seeds are squeezed. Any heads that meet this are accepted as a lineup.
+- **A wild flower keeps its round's limits** in the table above, and both of its counts are from 2 to 80, as the sliders are.
+- **No wild game asks a pair twice,** either way round.
+- **A regrown head is golden, with the same number of seeds, ring, rotation and mirroring.** A game has none to give except at the result of a wild round 6. That it always has one there, with 34 and 55 arms, is only tested.
 - **A round's points are as given above.** A closer estimate never scores less, and a second look never scores more. A round gives 100 just for the golden head, or for both exact counts after one look.
 - **A game asks its field's ten puzzles in order,** six to count and then four lineups. An answer that's given in turn is recorded once, against the puzzle that was asked, and a move that's out of turn does nothing. A counting round allows one second look, which no other round pays for. The game ends after the tenth round and no sooner, with 0 to 1000 points.
 - **The score is the sum of the rounds' points,** and is 1000 only if every round gave 100. It's final just when the tenth answer is in.
-- **A game that's carried on is the game that was kept,** with the same field, timer setting, round, answers, points and looks used. It's at the same point in its round, except that a timed look is over. No timed flower comes back open, whatever was stored.
-- **A kept game is accepted just when it could have been played:** it has ten answers at most, each is one that its round's controls can give, and its looks and its place in the round agree with them. Any game short of the garden is such a one, if its guesses are within the sliders' reach.
+- **A game that's carried on is the game that was kept,** with the same field and kind, timer setting, round, answers, points and looks used. It's at the same point in its round, except that a timed look is over. No timed flower comes back open, whatever was stored.
+- **A kept game is accepted just when it could have been played:** it names one field of one kind, it has ten answers at most, each is one that its round's controls can give, and its looks and its place in the round agree with them. Any game short of the garden is such a one, if its guesses are within the sliders' reach.
 - **No move changes a game's timer setting, and a game with no timer offers no score for the best.**
 - **The plan for coloring lights one more arm at each step,** the left ones first, and ends at the two counts.
 
 ### Where the proofs stop
 
 - They take the formula for the distance between two seeds as given, since the prover can't follow a cosine. Which side one seed is on is proved from the turn between them.
-- What they say of a game assumes that its rounds get dealt. The dealer searches for a fair puzzle, and it's checked at run time that it found one, with three heads in rounds 7 and 8 and four after that. If it hadn't, the move would fail, and nothing unfair would be asked.
+- What they say of a game assumes that its rounds get dealt. The dealer searches for a fair puzzle, and it's checked at run time that it found one, with three heads in rounds 7 and 8 and four after that. If it hadn't, the move would fail, and nothing unfair would be asked. For a wild flower it draws until one keeps the limits and is no repeat, and only a test shows that this ends.
 - They end at the rules. None says what a screen draws, or which move a button makes, or what goes to the browser's storage and when.
 - That a resumed game matches what was kept is checked on every call, by playing its answers again. That this check never refuses a possible game is proved.
 
 ### Only tested
 
 - **Distances,** against plain coordinates. Code that shares no geometry with the game's also counts every angle and ring that can be dealt, and agrees on which rings are refused at angles all round the circle.
-- **The deal.** Every level has fair puzzles, every answer is within the sliders' reach, no two rounds of a game share their counts, and a golden head has no squeezed seeds.
-- **That what's shown is what's scored.** The page tests measure each seed, ring and arm in the picture against the puzzle that was dealt, in all ten rounds, and do the same on the first screen and in the greenhouse. No answer shows before the player has given theirs.
+- **The deal.** Every classic level has fair puzzles, every answer is within the sliders' reach, no two rounds of a game share their counts, and a golden head has no squeezed seeds.
+- **That every wild field can be dealt, and that no pair is too common.** The tests deal the flowers of fields 1 to 1000 and 99999, and slow/wild_fields.sh those of all 99999. A lineup needs only its level's decoys, which are the same in every field. The golden head's letters are compared between the kinds in the first 1000.
+- **That a field deals what it always has,** by a checksum of 101 fields of each kind. The classic one was taken before there were wild fields.
+- **That the kinds don't mix** through a link, the switch or a best score, and that the header, Carry on and a challenge say when a game is wild. That an older page ignores a kept wild game was tried by hand, and a test holds the stored form that it depends on.
+- **That what's shown is what's scored.** The page tests measure each seed, ring and arm in the picture against the puzzle that was dealt, in all ten classic rounds and the six wild counts. They do the same for a regrown head and an enlarged one, on the first screen and in the greenhouse. No answer shows before the player has given theirs.
 - **The timer, the best score and the links.** A glimpse lasts six seconds in all, however it's broken up. The saved best is checked after every step of a game. A new game is a new field. The step from one field to another is proved never to stay put.
 - **Keeping a game.** One that's reloaded after every move shows the same screens as one that's played straight through. The tests also try two tabs, a tab that slept through another's moves, damaged data and full storage. A browser that's killed, and one that refuses all storage, have only been tried by hand.
 - **That a challenge says "with no timer"** just when its game had none.
-- **The colors,** in field 7's rounds 1 and 7. test/colors.mjs reads the screen's pixels for the ring, every arm as a line and filled in, and the squeezed seeds, and asks the browser for the color of the labels and counts. It only runs with `--scripts`.
-- **That the head is in view** for each look and while it's colored in, in 36 sizes of window, from 320 × 180 to 1280 × 800.
+- **The colors,** in field 7's rounds 1 and 7. test/colors.mjs reads the screen's pixels for the ring, the guess sliders, every arm as a line and filled in, and the squeezed seeds, and asks the browser for the color of the labels and counts. It only runs with `--scripts`.
+- **That the head is in view** for each look and while it's colored in, in 36 sizes of window, from 320 × 180 to 1280 × 800. An enlarged head is measured against a counting flower in 20 of them.
 - **That a verdict's figures add up,** and that each direction has its own arrow.
 - **A refused copy,** with a fake in place of the clipboard, since a test can't make the browser refuse.
 
-Still unseen are the exact shades, since any clear white, blue, pink or red passes, and the colors of everything else: the sketch, the sliders, the arms' numbers, the seeds and petals, a lineup's borders, the garden, and the page's text and buttons. The first screen, the greenhouse and the sample arms share the game's styles, but their pixels aren't read.
+Still unseen are the exact shades, since any clear white, blue, pink or red passes, and the colors of everything else: the sketch, the greenhouse's sliders, the arms' numbers, the seeds and petals, a lineup's borders, the garden, and the page's text and buttons. The first screen, the greenhouse and the sample arms share the game's styles, but their pixels aren't read.
 
 ## The code
 
@@ -117,13 +124,14 @@ Still unseen are the exact shades, since any clear white, blue, pink or red pass
 | rules/ | Heads, counting, dealing, scoring, the game's phases and what's kept of it, with nearly all of the claims |
 | play.stet, specimen.stet | The state of the game and of the greenhouse |
 | kept.stet | The kept game's place in the browser's storage |
+| links.stet | Reading and writing a field's link |
 | sharing.stet | The clipboard, behind a port that tests can fake |
 | drawing/ | The flower and what's drawn over it, in SVG |
 | screens/ | Each screen, with its styles and page tests |
 | rules/ruler.tests, picture.tests | The tests' own ways to count a head and to measure its picture |
 
-The page uses Stet's look, icons, tabs and toasts. It leaves three parts that might have fitted:
+The page uses Stet's look, icons, tabs, dialog and toasts. It leaves three parts that might have fitted:
 
 - extra/data_table, since the results are a row of plants and not a table.
-- extra/zoomable, since the game is to take in a whole ring at a glance.
+- extra/zoomable, since the game is to take in a whole ring at a glance. An enlarged head is shown whole too, at one size, in a dialog.
 - widgets/shortcuts, since the focus moves to each next step, so Tab, Enter and the arrows play the whole game.
