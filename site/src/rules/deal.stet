@@ -48,8 +48,8 @@ type Level =
   | counting(turns: List<Angle>, inner: Ring, outer: Ring)
   | spotting(heads: Size, seeds: Seed, tightest: u16, loosest: u16)
 
-// A wild field has these lineups too, but its own flowers to count.
-// No two counting rounds share a pair of counts, which is why the narrow oddity skips round 5.
+// No two counting rounds share a pair of counts, which is why the narrow oddity skips round 5. A
+// wild field has these lineups too, but its own flowers to count.
 table level(round: Round) -> Level {
   1  => :counting([golden_angle], 60, 80)
   2  => :counting(oddities, 55, 80)
