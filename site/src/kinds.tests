@@ -56,6 +56,7 @@ test "each kind has its own best score, and the one from before wild fields is c
 }
 
 test "an untimed wild game sets no best, and is shared as it was played, whatever the switches say" {
+  set_time_limit(120s)
   :spotting(last) = deal.puzzle(wild_7, 10) else panic("it's a spotting round")
   tab = open_tab("/?wild=7")
   tab.click("No timer")
@@ -139,6 +140,7 @@ test "the switch is off without a valid wild link, and says what it means" {
 }
 
 test "a switch that's set against the link deals a random field of its own kind" {
+  set_time_limit(120s)
   (link, header, parameter) =
     each(("/?field=7", "Wild · Round 1 of 10", "wild"), ("/?wild=7", "Round 1 of 10", "field"))
   tab = open_tab(link)

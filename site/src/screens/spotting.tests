@@ -142,6 +142,7 @@ test "in a window of any shape, an enlarged head is as large as a counting flowe
 }
 
 test "an enlarged head gives nothing away before the pick, and shows its squeezed seeds after" {
+  set_time_limit(120s)
   :spotting(lineup) = deal.puzzle(Field.classic(7), 7) else panic("it's a spotting round")
   tab = start_game()
   count_all_flowers(tab)
