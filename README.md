@@ -9,7 +9,7 @@ A game of ten rounds. In the first six, a sunflower opens for six seconds, and y
 - The browser keeps your best timed score for each kind of field, from the moment of the tenth answer. The garden shows the one for the kind that was played. A replayed field may still set it, since it's only your own. A game with no timer never does.
 - **Carry on** takes up a game after a reload, [as set out below](#a-kept-game).
 - **Challenge a friend** copies your score and a link that deals the same ten rounds, or shows them if the browser won't copy. It says "on a wild field" and "with no timer" if the game was played that way. **Play a new field** deals any field but the one just played.
-- The **Greenhouse** grows a head at any angle from 20° to just under 180°, for you to count, rotate and mirror.
+- The **Greenhouse** grows a head at any angle from 20° to just under 180°, for you to count, rotate and mirror. It shows its ring's size, as in "11.3 units", and can grow the game's own flowers, [as set out below](#from-the-field).
 
 It's HTML and SVG, written in Stet, whose pages are experimental. It has only been tried in Chromium.
 
@@ -74,6 +74,22 @@ The browser keeps the game after every move. **Carrying on never takes back an a
 - One game is kept, of either kind. With two tabs, each plays its own game undisturbed, and the one that moved last is kept. A timer that runs out isn't a move. Two tabs that carry on from the same game are two games from then on, so the one that's behind can replace the other.
 - Kept data that's unreadable, or that no real play could have led to, counts as no game, and leaves the best score alone.
 - If the browser won't store a move, the game still plays, and the page says once that a reload would lose it. What was kept before is dropped, since carrying on from it would take that move back.
+
+### From the field
+
+The greenhouse's **From the field** offers this game's flowers so far, classic or wild. A flower to count is named for its round, as in "Round 3", and a lineup's head for its round and letter, as in "7B". These always hold:
+
+- **A flower from the field is the very head that the game showed,** seed for seed, and at its own ring it has the same counts.
+- **Nothing that's done in the greenhouse changes a game's flowers, answers or points, or the kept game.**
+- **A round's flowers are offered once it has been answered, and no sooner,** since the greenhouse would give the answer away.
+
+What the player sees:
+
+- Choosing a flower grows it with its own angle, number of seeds, rotation and mirroring, and all of the controls then work on it as usual. Choosing it again puts it back as it was.
+- A flower to count brings its ring, and is shown with Both. A wild round 6 brings the head that was asked, even while At the golden angle is pressed.
+- A lineup's head is shown with Squeezed. It leaves the ring alone, except that the ring gives way to a head that's too small for it, and goes back when there's room again.
+- The flowers are still offered in the garden and after Carry on, and a new game replaces them with its own. From the field is disabled until a game's first answer, and isn't shown on the first screen, even if there's a kept game.
+- Merely opening the greenhouse, or starting a new game, leaves the greenhouse's flower as it was.
 
 ### Proved
 
