@@ -130,6 +130,7 @@ view Dials() {
     on.set={specimen.set_ring(value)}
   >
     "Size of the ring"
+    <strong class="ring-size">"{rings.radius(specimen.ring).to_fixed(1)} units"</strong>
   </Dial>
 }
 

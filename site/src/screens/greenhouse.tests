@@ -105,6 +105,17 @@ test "the ring stays inside a head that shrinks" {
   expect tab.texts(css(".count")) == ["13", "21"]
 }
 
+test "the ring's size is shown as it's moved, as it gives way, and as it goes back" {
+  tab = open_greenhouse()
+  expect tab.texts(css(".ring-size, .count")) == ["11.3 units", "34", "21"]
+  tab.type("Size of the ring", "150")
+  expect tab.texts(css(".ring-size")) == ["15.0 units"]
+  tab.type("Number of seeds", "81")
+  expect tab.texts(css(".ring-size")) == ["7.0 units"]
+  tab.type("Number of seeds", "450")
+  expect tab.texts(css(".ring-size")) == ["15.0 units"]
+}
+
 test "flicking to the greenhouse and back doesn't stop a glimpse's clock" {
   tab = start_game()
   tab.click("Open the flower")
