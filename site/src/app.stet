@@ -44,7 +44,7 @@ view Page() {
     <main>
       <tabs.Panel id="places">
         match (@place, play.current) {
-          (:greenhouse, _) => <Greenhouse/>
+          (:greenhouse, _) => <Greenhouse playing={play.current}/>
           (:field, none) => <Welcome/>
           (:field, some(playing)) => <GameScreen playing={playing}/>
         }

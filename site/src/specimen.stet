@@ -1,4 +1,5 @@
 // The flower that's being grown in the greenhouse.
+import ./rules/cuttings { Cutting }
 import ./rules/head { Angle, Head, Seed, degree, full_turn, golden_angle, half_turn }
 import ./rules/puzzles
 import ./rules/rings { Ring }
@@ -11,6 +12,17 @@ pub live widest_ring: Ring = rings.all(@grown.seeds).last() else rings.innermost
 pub live ring: Ring = min(@wanted_ring, @widest_ring)
 pub live marked = puzzles.mark(@grown, @ring)
 pub live is_mirrored = @grown.turn > half_turn
+
+// A lineup's head has no ring of its own, so the one that's wanted stays.
+pub fn grow(cutting: Cutting) {
+  match cutting {
+    :counted(_, asked) => {
+      @grown = asked.head
+      @wanted_ring = asked.ring
+    }
+    :lined_up(_, _, head) => @grown = head
+  }
+}
 
 pub fn set_growth_angle(angle: Angle) {
   @grown.turn = if @is_mirrored { full_turn - angle } else { angle }

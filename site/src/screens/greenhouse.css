@@ -1,4 +1,5 @@
 .panel { gap: 0.65rem }
+.heading { justify-content: space-between }
 
 /* This keeps its height, so that the sliders don't move while they're being dragged. */
 .reading { display: grid; min-height: 6.6rem }

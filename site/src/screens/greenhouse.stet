@@ -4,10 +4,13 @@ import ../drawing/flower { Flower, Seeds }
 import ../drawing/lighting
 import ../drawing/overlays { MarkedRing, Spirals, SqueezedSeeds }
 import ../drawing/seed_shapes
+import ../rules/cuttings { Cutting }
+import ../rules/game { Game }
 import ../rules/head { Angle, Side, degree, degrees, golden_angle, most_seeds }
 import ../rules/rings
 import ../specimen
 import ./dial { Dial }
+import ./from_the_field { FromTheField }
 import ./tally { Tally }
 
 table Variety | label: Str  | angle: Angle {
@@ -27,11 +30,14 @@ table Lens | label: Str | focus: Side? {
 
 var lens = Lens.both
 
-pub view Greenhouse() {
+pub view Greenhouse(playing: Game?) {
   <div class="scene">
     <div class="specimen"><Specimen/></div>
     <div class="panel">
-      <h2>"Grow your own"</h2>
+      <div class="row heading">
+        <h2>"Grow your own"</h2>
+        if playing is some(game) { <FromTheField playing={game} on.choose={grow(value)}/> }
+      </div>
       <Varieties/>
       <Dials/>
       <Reading/>
@@ -47,6 +53,14 @@ pub view Greenhouse() {
       </div>
     </div>
   </div>
+}
+
+fn grow(cutting: Cutting) {
+  specimen.grow(cutting)
+  @lens = match cutting {
+    :counted(_, _) => :both
+    :lined_up(_, _, _) => :squeezed
+  }
 }
 
 fn find_ring() {

@@ -10,8 +10,7 @@ import ../rules/game { Game }
 import ../rules/head { Head, degrees }
 import ../rules/packing
 import ../rules/puzzles { Lineup }
-
-const letters: List<Text> = ["A", "B", "C", "D"]
+import ./wording { letters }
 
 pub view Spotting(playing: Game, lineup: Lineup) {
   var enlarged: Size? = none

@@ -2,6 +2,8 @@
 import ../rules/deal { rounds }
 import ../rules/game { Game }
 
+pub const letters: List<Text> = ["A", "B", "C", "D"]
+
 pub fn round_of(game: Game) -> Text {
   kind = if game.field.kind == :wild { "Wild · " } else { "" }
   "{kind}Round {game.round} of {rounds}"

@@ -1,0 +1,164 @@
+import test_tabs { BrowserTab, css, open_tab, role, wait }
+import ../player { count_all_flowers, count_flower, play_perfectly, shapes_in, start_game }
+import ../rules/deal { Field }
+
+with test_tabs
+
+const menu = "From the field"
+
+fn offers(tab: BrowserTab) -> List<Text> {
+  tab.click(menu)
+  names = tab.texts(role(:menuitem))
+  tab.press("escape")
+  names
+}
+
+fn choose(tab: BrowserTab, flower: Str) {
+  tab.click(menu)
+  tab.click(role(:menuitem, flower))
+}
+
+// The angle, the number of seeds and the ring, as they're written beside their sliders.
+fn captions(tab: BrowserTab) -> List<Text> { tab.texts(css(".caption strong")) }
+
+fn counts(tab: BrowserTab) -> Text { tab.texts(css(".count")).join(" & ") }
+
+fn is_on(tab: BrowserTab, button: Str) -> Bool { tab.attribute(button, "aria-pressed") == "true" }
+
+// Every seed's outline and glint, as they're drawn.
+fn drawn_seeds(tab: BrowserTab) -> List<Text?> {
+  List.filled_by(tab.count(css(".seeds path")), at => {
+    tab.attribute(css(".seeds path:nth-child({at + 1})"), "d")
+  })
+}
+
+test "the first screen has no flowers to offer, even when there's a kept game" {
+  tab = open_tab("/?field=7")
+  tab.click("Greenhouse")
+  expect not tab.is_visible(menu)
+  expect captions(tab) == ["137.508°", "450", "11.3 units"] and counts(tab) == "34 & 21"
+  tab.click("Field")
+  tab.click("Play")
+  count_flower(tab, 21, 13)
+  tab.click("Greenhouse")
+  expect tab.is_visible(menu)
+  tab.reload()
+  expect tab.is_visible("Carry on")
+  tab.click("Greenhouse")
+  expect not tab.is_visible(menu)
+}
+
+test "a flower to count isn't offered before, during or after a look, until it's answered" {
+  tab = start_game()
+  for step in ["Open the flower", "I’ve seen enough", "Count the arms"] {
+    tab.click("Greenhouse")
+    expect tab.is_disabled(menu)
+    tab.click("Field")
+    tab.click(step)
+    wait(1s)
+  }
+
+  tab.click("Skip")
+  tab.click("Next round")
+  tab.click("Open the flower")
+  tab.click("Greenhouse")
+  expect offers(tab) == ["Round 1"]
+}
+
+test "a flower comes as the game showed it, and choosing it again puts it back" {
+  tab = start_game()
+  count_flower(tab, 21, 13)
+  in_the_game = drawn_seeds(tab)
+  tab.click("Next round")
+  count_flower(tab, 19, 11)
+  tab.click("Greenhouse")
+  expect captions(tab) == ["137.508°", "450", "11.3 units"]
+  expect offers(tab) == ["Round 1", "Round 2"]
+  choose(tab, "Round 1")
+  expect captions(tab) == ["137.508°", "156", "7.3 units"]
+  expect is_on(tab, "Mirror") and counts(tab) == "21 & 13"
+  expect drawn_seeds(tab) == in_the_game and shapes_in(tab, css(".glints")) == 156
+  tab.click("Mirror")
+  expect counts(tab) == "13 & 21"
+  choose(tab, "Round 1")
+  expect counts(tab) == "21 & 13"
+
+  for button in ["Rotate", "Lucas", "Next clear ring", "Number of seeds: increase", "Seeds"] {
+    tab.click(button)
+  }
+
+  choose(tab, "Round 1")
+  expect captions(tab) == ["137.508°", "156", "7.3 units"]
+  expect drawn_seeds(tab) == in_the_game and is_on(tab, "Both")
+}
+
+test "the flowers are offered after Carry on, and changing one leaves the game as it was" {
+  set_time_limit(120s)
+  tab = start_game()
+  play_perfectly(tab, Field.classic(7), 1, 3)
+  count_flower(tab, 19, 31)
+  (in_the_game, kept) = (drawn_seeds(tab), tab.stored(:unsent, "kept-game"))
+  expect kept is not none
+  for _ in 1..=2 {
+    tab.reload()
+    tab.click("Carry on")
+    expect counts(tab) == "19 & 31" and tab.texts(css(".score")) == ["400 points"]
+    tab.click("Greenhouse")
+    expect offers(tab) == ["Round 1", "Round 2", "Round 3", "Round 4"]
+    choose(tab, "Round 4")
+    expect captions(tab) == ["151.136°", "262", "10.7 units"] and counts(tab) == "19 & 31"
+    tab.click("Golden")
+    expect counts(tab) == "34 & 21"
+    for button in ["Rotate", "Mirror", "Next clear ring", "Number of seeds: decrease", "Left"] {
+      tab.click(button)
+    }
+
+    tab.click("Field")
+    expect counts(tab) == "19 & 31" and tab.texts(css(".score")) == ["400 points"]
+    expect drawn_seeds(tab) == in_the_game and tab.stored(:unsent, "kept-game") == kept
+  }
+}
+
+test "a wild round 6 brings the head that was asked, even while the regrown one is on show" {
+  set_time_limit(120s)
+  tab = open_tab("/?wild=7")
+  tab.click("Play")
+  play_perfectly(tab, Field.wild(7), 1, 5)
+  count_flower(tab, 13, 60)
+  tab.click("At the golden angle")
+  tab.click("Greenhouse")
+  choose(tab, "Round 6")
+  expect captions(tab) == ["138.044°", "556", "17.4 units"] and counts(tab) == "13 & 60"
+  choose(tab, "Round 4")
+  expect captions(tab) == ["76.268°", "240", "10.0 units"]
+  expect is_on(tab, "Mirror") and counts(tab) == "19 & 33"
+  tab.click("Field")
+  expect is_on(tab, "At the golden angle")
+}
+
+test "a lineup's heads come once one is picked, with Squeezed, and leave the ring alone" {
+  set_time_limit(120s)
+  tab = start_game()
+  count_all_flowers(tab)
+  tab.click("Greenhouse")
+  expect offers(tab).last() == "Round 6"
+  tab.click("Field")
+  tab.click("Flower C")
+  tab.click("Greenhouse")
+  expect offers(tab)[6..] == ["7A", "7B", "7C"]
+  choose(tab, "Round 6")
+  expect captions(tab)[2] == "16.5 units"
+  choose(tab, "7A")
+  expect captions(tab) == ["136.508°", "240", "13.4 units"]
+  expect is_on(tab, "Squeezed") and is_on(tab, "Mirror") and shapes_in(tab, css(".squeezed")) == 201
+  choose(tab, "7C")
+  expect captions(tab)[0] == "137.508°"
+  expect not is_on(tab, "Mirror") and shapes_in(tab, css(".squeezed")) == 0
+
+  // The ring had only given way, and one that fits doesn't move.
+  tab.type("Number of seeds", "450")
+  expect captions(tab)[2] == "16.5 units"
+  choose(tab, "Round 1")
+  choose(tab, "7B")
+  expect captions(tab)[2] == "7.3 units"
+}
