@@ -1,6 +1,7 @@
-import test_tabs { BrowserTab, css, open_tab, role, wait }
+import test_tabs { BrowserTab, css, open_blank_tab, open_tab, role, wait }
 import ../player { count_all_flowers, count_flower, play_perfectly, shapes_in, start_game }
 import ../rules/deal { Field }
+import ../rules/head { Head }
 
 with test_tabs
 
@@ -161,4 +162,86 @@ test "a lineup's heads come once one is picked, with Squeezed, and leave the rin
   choose(tab, "Round 1")
   choose(tab, "7B")
   expect captions(tab)[2] == "7.3 units"
+}
+
+const all_twenty: List<Text> = [
+  "Round 1", "Round 2", "Round 3", "Round 4", "Round 5", "Round 6", "7A", "7B", "7C", "8A", "8B",
+  "8C", "9A", "9B", "9C", "9D", "10A", "10B", "10C", "10D",
+]
+
+// Plays a whole game, and goes from its garden to the greenhouse.
+fn study_after(tab: BrowserTab, field: Field) {
+  tab.visit("/?{if field.kind == :wild { "wild" } else { "field" }}={field.number}")
+  tab.click("Play")
+  play_perfectly(tab, field, 1, 10)
+  tab.click("Greenhouse")
+}
+
+fn heads_of(field: Field) -> List<Head> {
+  var heads = List<Head>()
+  for round in 1..=10 {
+    match deal.puzzle(field, round) {
+      :counting(marked) => heads.push(marked.head)
+      :spotting(lineup) => heads.extend(lineup.heads)
+    }
+  }
+
+  heads
+}
+
+// A browser keeps a slider within its ends, so this would also see a flower that's out of reach.
+fn expect_sliders(tab: BrowserTab, head: Head) {
+  angle = min(head.turn, 360_000 - head.turn)
+  expect tab.value("Whole degrees") == "{angle / 1000}"
+  expect tab.value("Thousandths of a degree") == "{angle % 1000}"
+  expect tab.value("Number of seeds") == "{head.seeds}"
+  expect "{tab.value("Size of the ring")} units" == captions(tab)[2].replace(".", "")
+  expect is_on(tab, "Mirror") == (head.turn > 180_000)
+}
+
+test "on a phone, each of a garden's twenty flowers can be chosen by keyboard" {
+  set_time_limit(120s)
+  tab = open_blank_tab()
+  tab.resize(390, 800)
+  study_after(tab, Field.classic(7))
+  for _ in 1..=3 {
+    if not tab.is_focused(menu) { tab.press("tab") }
+  }
+
+  for at, head in heads_of(Field.classic(7)) {
+    expect tab.is_focused(menu)
+    tab.press("enter")
+    for _ in 0..at { tab.press("down") }
+    expect tab.is_focused(all_twenty[at]) and not tab.overflows_horizontally(css("html"))
+    tab.press("enter")
+    expect_sliders(tab, head)
+    expect not tab.overflows_horizontally(css("html"))
+  }
+}
+
+test "the open menu shows all twenty inside the window, and clear of the flower if there's room" {
+  set_time_limit(120s)
+  tab = open_blank_tab()
+  tab.add_touch_screen()
+  study_after(tab, Field.classic(7))
+  for (width, height, has_room) in [
+    (320, 560, false), (360, 640, true), (390, 660, true), (844, 340, true), (1280, 800, true),
+  ] {
+    tab.resize(width, height)
+    wait(1s)
+    tab.tap(menu)
+    wait(1s)
+    (list, disk) = (tab.bounding_box(role(:menu)), tab.bounding_box(css(".disk")))
+    expect list.x >= 0.0 and list.x + list.width <= F64(width)
+    expect list.y >= 0.0 and list.y + list.height <= F64(height)
+    expect not tab.overflows_horizontally(role(:menu))
+      and not tab.overflows_horizontally(css("html"))
+    if has_room {
+      expect list.y >= disk.y + disk.height or list.x >= disk.x + disk.width
+    }
+
+    last = tab.bounding_box("10D")
+    expect last.y + last.height <= list.y + list.height
+    tab.tap("10D")
+  }
 }
