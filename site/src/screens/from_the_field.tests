@@ -1,7 +1,9 @@
 import test_tabs { BrowserTab, css, open_blank_tab, open_tab, role, wait }
+import ../picture { expect_arms, expect_ring, expect_seeds, outlined_seeds }
 import ../player { count_all_flowers, count_flower, play_perfectly, shapes_in, start_game }
 import ../rules/deal { Field }
-import ../rules/head { Head }
+import ../rules/head { Head, Side }
+import ../rules/ruler
 
 with test_tabs
 
@@ -244,4 +246,42 @@ test "the open menu shows all twenty inside the window, and clear of the flower 
     expect last.y + last.height <= list.y + list.height
     tab.tap("10D")
   }
+}
+
+test "every flower is drawn as it was dealt, with its ring and arms or its squeezed seeds" {
+  set_time_limit(120s)
+  field = Field { kind: each(:classic, :wild), number: 7 }
+  tab = open_blank_tab()
+  study_after(tab, field)
+  expect offers(tab) == all_twenty
+  for at, head in heads_of(field) {
+    choose(tab, all_twenty[at])
+    expect_seeds(tab, ".flower", head)
+    expect_sliders(tab, head)
+    if at < 6 and deal.puzzle(field, at + 1) is :counting(marked) {
+      expect_ring(tab, head, marked.ring)
+      for side in Side.all { expect_arms(tab, marked, side, marked.answer.toward(side)) }
+      expect counts(tab) == "{marked.answer.left} & {marked.answer.right}"
+    } else {
+      expect outlined_seeds(tab, ".squeezed", head) == ruler.squeezed_seeds(head)
+    }
+  }
+}
+
+test "a new game replaces the flowers with its own, and leaves the greenhouse's as it was" {
+  set_time_limit(120s)
+  tab = open_blank_tab()
+  study_after(tab, Field.classic(7))
+  choose(tab, "Round 1")
+  from_field_7 = drawn_seeds(tab)
+  tab.click("Field")
+  expect tab.texts(css(".points strong")) == ["1000 of 1000 points"]
+  tab.click("Play a new field")
+  count_flower(tab, 10, 10)
+  (in_the_game, answer) = (drawn_seeds(tab), counts(tab))
+  expect in_the_game != from_field_7
+  tab.click("Greenhouse")
+  expect offers(tab) == ["Round 1"] and drawn_seeds(tab) == from_field_7
+  choose(tab, "Round 1")
+  expect drawn_seeds(tab) == in_the_game and counts(tab) == answer
 }
