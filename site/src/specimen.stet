@@ -8,8 +8,8 @@ pub var grown = Head { turn: golden_angle, seeds: 450 }
 var wanted_ring: Ring = 113
 
 // The ring gives way when the head shrinks, and goes back when there's room again.
-pub live widest_ring: Ring = rings.all(@grown.seeds).last() else rings.innermost
-pub live ring: Ring = min(@wanted_ring, @widest_ring)
+pub live widest_ring: Ring = rings.widest(@grown.seeds)
+pub live ring: Ring = rings.within(@wanted_ring, @grown.seeds)
 pub live marked = puzzles.mark(@grown, @ring)
 pub live is_mirrored = @grown.turn > half_turn
 

@@ -3,6 +3,7 @@ import ./deal { Field, Round }
 import ./game { Game }
 import ./head { Head }
 import ./puzzles { MarkedHead }
+import ./rings
 import ./score { Outcome }
 
 // A copy of a round's flower to count, or of the head at one place in its lineup.
@@ -46,6 +47,11 @@ fn taken_from(round: Round, outcome: Outcome) -> List<Cutting> {
     :spotted(lineup, _) =>
       List.filled_by(lineup.heads.size, place => :lined_up(round, place, lineup.heads[place]))
   }
+}
+
+// A flower to count has room for its own ring in the greenhouse, and has the same counts there.
+pub proof fn grows_as_asked(asked: MarkedHead) {
+  claim puzzles.mark(asked.head, rings.within(asked.ring, asked.head.seeds)) == asked
 }
 
 // Whether this is just what the field asks in that round, and at that place.

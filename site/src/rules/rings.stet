@@ -36,6 +36,23 @@ pub fn all(seeds: Seed) -> List<Ring> {
   fitting
 }
 
+// The outermost ring that fits, or the innermost if none does.
+pub fn widest(seeds: Seed) -> Ring {
+  claim fits(result, seeds) or result == innermost
+  claim every ring: Ring {
+    if fits(ring, seeds) { ring <= result }
+  }
+
+  all(seeds).last() else innermost
+}
+
+// A ring gives way to a head that's too small for it.
+pub fn within(wanted: Ring, seeds: Seed) -> Ring {
+  claim result == if fits(wanted, seeds) { wanted } else { widest(seeds) }
+
+  min(wanted, widest(seeds))
+}
+
 pub fn radius(ring: Ring) -> F64 { F64(ring) / 10.0 }
 
 fn square(number: Int) -> Int { number * number }
