@@ -85,6 +85,7 @@ The greenhouse's **From the field** offers this game's flowers so far, classic o
 
 What the player sees:
 
+- From the field is a menu, laid out in columns. Up and Down run through all of its flowers. On the smallest phones it covers the flower while it's open.
 - Choosing a flower grows it with its own angle, number of seeds, rotation and mirroring, and all of the controls then work on it as usual. Choosing it again puts it back as it was.
 - A flower to count brings its ring, and is shown with Both. A wild round 6 brings the head that was asked, even while At the golden angle is pressed.
 - A lineup's head is shown with Squeezed. It leaves the ring alone, except that the ring gives way to a head that's too small for it, and goes back when there's room again.
@@ -106,6 +107,8 @@ What the player sees:
 - **A game that's carried on is the game that was kept,** with the same field and kind, timer setting, round, answers, points and looks used. It's at the same point in its round, except that a timed look is over. No timed flower comes back open, whatever was stored.
 - **A kept game is accepted just when it could have been played:** it names one field of one kind, it has ten answers at most, each is one that its round's controls can give, and its looks and its place in the round agree with them. Any game short of the garden is such a one, if its guesses are within the sliders' reach.
 - **No move changes a game's timer setting, and a game with no timer offers no score for the best.**
+- **The flowers listed for the greenhouse are just those of the answered rounds,** each as its field dealt it, and with its own round and place in the lineup. None is from a round that's still to answer. Their order and names, and growing the one that's chosen, are only tested.
+- **The greenhouse's ring gives way only if it doesn't fit,** and then to the widest that does. So a flower to count keeps its own ring there, and has the same counts at it.
 - **The plan for coloring lights one more arm at each step,** the left ones first, and ends at the two counts.
 
 ### Where the proofs stop
@@ -123,6 +126,7 @@ What the player sees:
 - **That a field deals what it always has,** by a checksum of 101 fields of each kind. The classic one was taken before there were wild fields.
 - **That the kinds don't mix** through a link, the switch or a best score, and that the header, Carry on and a challenge say when a game is wild. That an older page ignores a kept wild game was tried by hand, and a test holds the stored form that it depends on.
 - **That what's shown is what's scored.** The page tests measure each seed, ring and arm in the picture against the puzzle that was dealt, in all ten classic rounds and the six wild counts. They do the same for a regrown head and an enlarged one, on the first screen and in the greenhouse. No answer shows before the player has given theirs.
+- **From the field.** All twenty flowers of classic and wild field 7 are chosen by name, and their seeds, sliders, and arms or squeezed seeds are measured against the deal. Classic field 7's are also chosen by keyboard, 390 pixels wide, and the open menu is measured in five sizes of window. The game's flower, counts, score and kept data are compared before and after its flower is changed in the greenhouse.
 - **The timer, the best score and the links.** A glimpse lasts six seconds in all, however it's broken up. The saved best is checked after every step of a game. A new game is a new field. The step from one field to another is proved never to stay put.
 - **Keeping a game.** One that's reloaded after every move shows the same screens as one that's played straight through. The tests also try two tabs, a tab that slept through another's moves, damaged data and full storage. A browser that's killed, and one that refuses all storage, have only been tried by hand.
 - **That a challenge says "with no timer"** just when its game had none.
@@ -137,7 +141,7 @@ Still unseen are the exact shades, since any clear white, blue, pink or red pass
 
 | In site/src | What it has |
 |-|-|
-| rules/ | Heads, counting, dealing, scoring, the game's phases and what's kept of it, with nearly all of the claims |
+| rules/ | Heads, counting, dealing, scoring, the game's phases, what's kept of it and which of its flowers the greenhouse may grow, with nearly all of the claims |
 | play.stet, specimen.stet | The state of the game and of the greenhouse |
 | kept.stet | The kept game's place in the browser's storage |
 | links.stet | Reading and writing a field's link |
@@ -146,7 +150,7 @@ Still unseen are the exact shades, since any clear white, blue, pink or red pass
 | screens/ | Each screen, with its styles and page tests |
 | rules/ruler.tests, picture.tests | The tests' own ways to count a head and to measure its picture |
 
-The page uses Stet's look, icons, tabs, dialog and toasts. It leaves three parts that might have fitted:
+The page uses Stet's look, icons, tabs, menus, dialog and toasts. It leaves three parts that might have fitted:
 
 - extra/data_table, since the results are a row of plants and not a table.
 - extra/zoomable, since the game is to take in a whole ring at a glance. An enlarged head is shown whole too, at one size, in a dialog.
