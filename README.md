@@ -86,6 +86,7 @@ The greenhouse's **From the field** offers this game's flowers so far, classic o
 What the player sees:
 
 - From the field is a menu, laid out in columns. Up and Down run through all of its flowers. On the smallest phones it covers the flower while it's open.
+- Mirror is gold while it's on.
 - Choosing a flower grows it with its own angle, number of seeds, rotation and mirroring, and all of the controls then work on it as usual. Choosing it again puts it back as it was.
 - A flower to count brings its ring, and is shown with Both. A wild round 6 brings the head that was asked, even while At the golden angle is pressed.
 - A lineup's head is shown with Squeezed. It leaves the ring alone, except that the ring gives way to a head that's too small for it, and goes back when there's room again.

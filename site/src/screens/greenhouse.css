@@ -1,6 +1,9 @@
 .panel { gap: 0.65rem }
 .heading { justify-content: space-between }
 
+/* A flower from the field may come mirrored, and the look draws a pressed button like a hovered one. */
+.buttons > [aria-pressed="true"] { border-color: var(--gold); color: var(--gold) }
+
 /* This keeps its height, so that the sliders don't move while they're being dragged. */
 .reading { display: grid; min-height: 6.6rem }
 .reading p { align-content: center; padding: 0.5rem 0.9rem; border: 1px dashed var(--line); border-radius: var(--radius) }
