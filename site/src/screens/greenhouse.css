@@ -2,7 +2,7 @@
 .heading { justify-content: space-between }
 
 /* A flower from the field may come mirrored, and the look draws a pressed button like a hovered one. */
-.buttons > [aria-pressed="true"] { border-color: var(--gold); color: var(--gold) }
+.buttons > [aria-pressed="true"] { color: var(--gold) }
 
 /* This keeps its height, so that the sliders don't move while they're being dragged. */
 .reading { display: grid; min-height: 6.6rem }
