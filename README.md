@@ -95,29 +95,29 @@ What the player sees:
 
 ### Proved
 
-- **A ring is counted just when those five rules hold,** for every head and ring, and is refused just when they don't. A counting puzzle can only hold such a ring, with those counts as its answer.
+- **A ring is counted if it keeps the [five rules](#counting), and refused if it doesn't,** for every head and ring. A round can only ask about a ring that keeps them, and its answer is that ring's counts.
 - **Rotating a head keeps its counts, and mirroring swaps them,** for every head, ring and angle. Neither changes whether a ring can be used.
 - **The squeezed seeds are found,** all of them and no others.
 - **A lineup has exactly one golden head, which is its answer.** There's at least one other, and all have the same number of seeds. The others are wrong by a degree at most, and a fifth or more of their seeds are squeezed. Any heads that meet this are accepted as a lineup.
 - **A wild flower keeps its round's limits** in the table above, and both of its counts are from 2 to 80, as the sliders are.
 - **No wild game asks a pair twice,** either way round.
-- **A regrown head is golden, with the same number of seeds, ring, rotation and mirroring.** A game has none to give except at the result of a wild round 6. That it always has one there, with 34 and 55 arms, is only tested.
+- **A regrown head is golden, with the same number of seeds, ring, rotation and mirroring.** A game offers one only at the result of a wild round 6. That it always offers one there, regrown from that round's flower and with 34 and 55 arms, is only tested.
 - **A round's points are as given above.** A closer estimate never scores less, and a second look never scores more. A round gives 100 just for the golden head, or for both exact counts after one look.
 - **A game asks its field's ten puzzles in order,** six to count and then four lineups. An answer that's given in turn is recorded once, against the puzzle that was asked, and a move that's out of turn does nothing. A counting round allows one second look, which no other round pays for. The game ends after the tenth round and no sooner, with 0 to 1000 points.
 - **The score is the sum of the rounds' points,** and is 1000 only if every round gave 100. It's final just when the tenth answer is in.
-- **A game that's carried on is the game that was kept,** with the same field and kind, timer setting, round, answers, points and looks used. It's at the same point in its round, except that a timed look is over. No timed flower comes back open, whatever was stored.
-- **A kept game is accepted just when it could have been played:** it names one field of one kind, it has ten answers at most, each is one that its round's controls can give, and its looks and its place in the round agree with them. Any game short of the garden is such a one, if its guesses are within the sliders' reach.
-- **No move changes a game's timer setting, and a game with no timer offers no score for the best.**
-- **The flowers listed for the greenhouse are just those of the answered rounds,** each as its field dealt it, and with its own round and place in the lineup. None is from a round that's still to answer. Their order and names, and growing the one that's chosen, are only tested.
-- **The greenhouse's ring gives way only if it doesn't fit,** and then to the widest that does. So a flower to count keeps its own ring there, and has the same counts at it.
+- **Carrying on from a kept game gives that game back,** with the same field and kind, timer setting, round, answers, points and looks used. It's at the same point in its round, except that a timed look is over. No timed flower comes back open, whatever was stored. That the kept game holds your latest move isn't proved, and an older copy of the page can replace it.
+- **A kept game is accepted just when it could have been played:** it names one field of one kind, it has ten answers at most, each is one that its round's controls can give, and its looks and its place in the round agree with them. So a real game is always accepted, up to its garden, as long as its guesses are from 2 to 80.
+- **No move changes a game's timer setting, and only a timed game with all ten answers qualifies for the best score.** Saving the best score is only tested.
+- **The flowers listed for the greenhouse are just those of the answered rounds,** each as its field dealt it, and with its own round and place in the lineup. None is from a round that's still to answer. Their order and names are only tested.
+- **The greenhouse's ring gives way only if it doesn't fit,** and then to the widest that does. A flower to count always has room for its own ring, and has the same counts at it. That choosing a flower grows that head and sets that ring is only tested.
 - **The plan for coloring lights one more arm at each step,** the left ones first, and ends at the two counts.
 
 ### Where the proofs stop
 
 - They take the formula for the distance between two seeds as given, since the prover can't follow a cosine. Which side one seed is on is proved from the turn between them.
 - What they say of a game assumes that its rounds get dealt. The dealer searches for a fair puzzle, and it's checked at run time that it found one, with three heads in rounds 7 and 8 and four after that. If it hadn't, the move would fail, and nothing unfair would be asked. For a wild flower it draws until one keeps the limits and is no repeat, and only a test shows that this ends.
-- They end at the rules. None says what a screen draws, or which move a button makes, or what goes to the browser's storage and when.
-- That a resumed game matches what was kept is checked on every call, by playing its answers again. That this check never refuses a possible game is proved.
+- They end at the rules. None says what a screen draws, which move a button makes, how long a look lasts, or what goes to the browser's storage and when.
+- Carry on plays the kept answers again, and checks every time that they lead to the kept game. It's proved that this check never refuses a game that could have been played.
 
 ### Only tested
 
