@@ -38,3 +38,36 @@ README.md allows both of these, but they could hurt a player.
 - Double clicks and double taps on Next round where a lineup's head appears under it, and a held Enter. None gave an answer.
 - Going to the greenhouse and back during a look, in five small windows.
 - Ten odd links, eight kinds of damaged or impossible kept game, and storage that was really full.
+
+## 2027-01-09, at 30b9f3e
+
+A second review, of the built site in headless Chromium, that looks where the first didn't. I found two small bugs, and no wrong count or points. The code hasn't changed since the first review, so its three bugs are still open.
+
+### Bugs, worst first
+
+**1. When the coloring ends on a phone, the page jumps and puts Next round where Skip was, so a late Skip throws the result away.**
+
+- Input: on a touch screen at 375 × 553, open `?field=7`, take round 1's look, and press Count the arms. Watch the arms color in, and tap the middle of Skip's place 0.2 seconds after the coloring ends.
+- Right answer: round 1's result is on show, with its colored head, its points and its lesson. That's all that Skip asks for, and there's no way back to a result.
+- What it did: as the coloring ended, the page scrolled 179 pixels by itself, which took over half of the head out of the window and put Next round under the finger. The tap began round 2. It began round 2 at 390 × 664, 360 × 640 and 360 × 560 too, and so did a late Enter on Skip at 1280 × 800. At 320 × 480 the tap missed, but the jump hid the whole head.
+
+**2. Enlarge makes a lineup's head smaller, in a window such as half of a laptop's screen.**
+
+- Input: in a window of 683 × 650, play `?field=7` to round 7, and press Enlarge A.
+- Right answer: the head is larger than it is in the lineup. README.md says that it's "enlarged to a counting flower's size", and the button is there for a closer look.
+- What it did: the disk of seeds shrank from 219 pixels across to 204. It went from 269 to 189 at 800 × 600, from 257 to 230 at 768 × 730, and from 203 to 189 at 640 × 600. On a phone that's held sideways, at 667 × 375, it only went from 213 to 214.
+
+### For the owner to decide
+
+- **Should a rival family count if it's only close on the inner side?** SPEC.md rules out rings where two families are almost equally prominent, and README.md's rule 2 only looks at seeds farther out. In classic field 113's round 2, whose answer is 11 & 19, a seed on the ring has a neighbor of the 8 family that's just 2% farther away than its nearest of the 19 family, where rule 2 asks for 15%. Of the 7200 flowers to count in fields 1 to 600 of both kinds, 112 have such a rival within 5%. None has one that's nearer, so no answer is wrong.
+- **Should the page fit a phone when the browser's font is set very large?** With a default font of 24 pixels, at 360 × 640, a wild game scrolls sideways by 24 pixels at round 6's result and in the greenhouse, and by 78 at round 10's result. The first screen does so by 56. With 20 pixels, only round 10's result does, by 5.
+
+### Tried, and found right
+
+- Killing the browser during a timed look, just after an answer, just after starting a new game, and twice running, and then opening two tabs. Carry on had the latest move each time, and the look was spent.
+- 900 random presses in the greenhouse, by mouse, touch and keyboard, among flowers from the field. After each, the sliders matched their captions, and the seeds and arms that were drawn matched their numbers.
+- The rings that Next clear ring visits, at 403 angles with 1000 seeds. All were clear and in order.
+- A look in a hidden tab, which paused. A press on "I've seen enough" after time is up can move a slider, but no button that answers or costs points lay under it, in 11 sizes of window.
+- Arrow keys between Field and Greenhouse at each stage of a round, and the switches after a reload and after Back.
+- The site in a subfolder and over plain HTTP, the greenhouse in high contrast, and the arms' numbers on wild field 12's 73 arms.
+- A processor slowed six times. The longest waits were 0.7 seconds to carry on a wild game at round 10, and 1.1 for Next clear ring with 1000 seeds.
