@@ -1,4 +1,4 @@
-// Opens the built site in Chromium, for what a page test can't read.
+// Opens the built site in Chromium, for what a page test can't read or do.
 import { spawn } from "node:child_process"
 import { once } from "node:events"
 import { mkdtemp, readFile, rm } from "node:fs/promises"
@@ -42,46 +42,72 @@ function connect(browser) {
   })
 }
 
-export async function withTab(address, useTab) {
-  const { SITE, CHROME, CHROME_PATH, STET_NO_BROWSER_SANDBOX } = process.env
-  const server = await serve(SITE)
-  const profile = await mkdtemp(join(tmpdir(), "spirals-"))
+function launch(profile) {
+  const { CHROME, CHROME_PATH, STET_NO_BROWSER_SANDBOX } = process.env
   const flags = ["--headless", "--remote-debugging-pipe", `--user-data-dir=${profile}`]
   if (STET_NO_BROWSER_SANDBOX) flags.push("--no-sandbox")
   const browser = spawn(CHROME ?? CHROME_PATH ?? "chromium", flags, {
     stdio: ["ignore", "ignore", "ignore", "pipe", "pipe"],
-    timeout: 180_000,
+    timeout: 300_000,
   }).setMaxListeners(0)
   const hasStopped = once(browser, "exit")
+  return {
+    call: connect(browser),
+    async stop(signal) {
+      browser.kill(signal)
+      await hasStopped
+    },
+  }
+}
+
+async function openTab(call, origin) {
+  const { targetId } = await call("Target.createTarget", { url: "about:blank" })
+  const { sessionId } = await call("Target.attachToTarget", { targetId, flatten: true })
+  const send = (method, params) => call(method, params, sessionId)
+  await send("Emulation.setDeviceMetricsOverride", {
+    width: 1280, height: 800, deviceScaleFactor: 2, mobile: false,
+  })
+
+  return {
+    send,
+    visit: address => send("Page.navigate", { url: origin + address }),
+    // Runs a function in the page, so it can use nothing but its arguments.
+    async run(code, ...args) {
+      const { result, exceptionDetails } = await send("Runtime.evaluate", {
+        expression: `(${code})(...${JSON.stringify(args)})`,
+        awaitPromise: true,
+        returnByValue: true,
+      })
+      if (exceptionDetails) throw Error(exceptionDetails.exception.description)
+      return result.value
+    },
+    // A PNG, in base 64.
+    async screenshot() {
+      return (await send("Page.captureScreenshot")).data
+    },
+  }
+}
+
+// The browser has a new profile.
+export async function withBrowser(useBrowser) {
+  const server = await serve(process.env.SITE)
+  const profile = await mkdtemp(join(tmpdir(), "spirals-"))
+  let browser = launch(profile)
 
   try {
-    const call = connect(browser)
-    const { targetId } = await call("Target.createTarget", { url: "about:blank" })
-    const { sessionId } = await call("Target.attachToTarget", { targetId, flatten: true })
-    const send = (method, params) => call(method, params, sessionId)
-    await send("Emulation.setDeviceMetricsOverride", {
-      width: 1280, height: 800, deviceScaleFactor: 2, mobile: false,
-    })
-    await send("Page.navigate", { url: `http://127.0.0.1:${server.address().port}${address}` })
-    await useTab({
-      // Runs a function in the page, so it can use nothing but its arguments.
-      async run(code, ...args) {
-        const { result, exceptionDetails } = await send("Runtime.evaluate", {
-          expression: `(${code})(...${JSON.stringify(args)})`,
-          awaitPromise: true,
-          returnByValue: true,
-        })
-        if (exceptionDetails) throw Error(exceptionDetails.exception.description)
-        return result.value
+    await useBrowser({
+      async open(address) {
+        const tab = await openTab(browser.call, `http://127.0.0.1:${server.address().port}`)
+        await tab.visit(address)
+        return tab
       },
-      // A PNG, in base 64.
-      async screenshot() {
-        return (await send("Page.captureScreenshot")).data
+      async killAndRestart() {
+        await browser.stop("SIGKILL")
+        browser = launch(profile)
       },
     })
   } finally {
-    browser.kill()
-    await hasStopped
+    await browser.stop("SIGTERM")
     server.close()
     await rm(profile, { recursive: true, force: true, maxRetries: 10 })
   }

@@ -1,7 +1,7 @@
 #!/usr/bin/env node
 // Plays field 7, and reads its colors from the pixels on the screen.
 import assert from "node:assert/strict"
-import { withTab } from "./chromium.mjs"
+import { withBrowser } from "./chromium.mjs"
 
 // These are wide enough for any shade, but leave out the seeds' browns and the petals' yellows.
 function nameOf([red, green, blue]) {
@@ -72,7 +72,9 @@ function mainColor(pixels) {
   return names.find(name => 2 * names.filter(it => it === name).length > names.length) ?? "mixed"
 }
 
-await withTab("/?field=7", async tab => {
+await withBrowser(async browser => {
+  const tab = await browser.open("/?field=7")
+
   async function expectColors(selector, expected) {
     await tab.run(() => Promise.allSettled(document.getAnimations().map(it => it.finished)))
     const colors = (await tab.run(pixelsOf, selector, await tab.screenshot())).map(mainColor)
