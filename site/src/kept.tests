@@ -183,6 +183,46 @@ test "two tabs play their own games, and the one that moved last is kept" {
   expect first.texts(css(".round, .score")) == ["Round 3 of 10", "290 points"]
 }
 
+fn standing(tab: BrowserTab) -> List<Text> { tab.texts(css(".round, .score, h2")) }
+
+// Field 7, after round 1's look.
+fn game_at_sliders() -> BrowserTab {
+  tab = start_game()
+  glimpse(tab)
+  tab
+}
+
+fn carry_on_in_new_tab() -> BrowserTab {
+  tab = open_tab("/")
+  tab.click("Carry on")
+  tab
+}
+
+test "a tab catches up with its own game, and plays on from there" {
+  (first, second) = (game_at_sliders(), carry_on_in_new_tab())
+  estimate(second, 10, 10)
+  second.click("Skip")
+  for (left, right) in [(19, 11), (34, 21)] {
+    second.click("Next round")
+    count_flower(second, left, right)
+  }
+
+  expect standing(first) == ["Round 3 of 10", "224 points", "Exactly right!"]
+  expect first.screen().lines()[1..] == second.screen().lines()[1..]
+  first.click("Next round")
+  expect standing(second) == ["Round 4 of 10", "224 points", "Keep your eye on the ring"]
+}
+
+test "Play begins a different game, even on the same field" {
+  (first, second) = (game_at_sliders(), start_game())
+  count_each(second, [(21, 13)])
+  count_flower(second, 19, 11)
+  expect standing(first) == ["Round 1 of 10", "0 points", "How many arms?"]
+  estimate(first, 10, 10)
+  expect standing(second) == ["Round 2 of 10", "200 points", "Exactly right!"]
+  expect offer(open_tab("/")) == "Round 1 of 10 · 24 points"
+}
+
 test "a timer that runs out in one tab doesn't take back an answer from another" {
   first = start_game()
   first.click("Open the flower")
