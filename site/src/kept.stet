@@ -1,11 +1,12 @@
 // The one game that the browser keeps, which every tab shares.
+import json
 import page
 import storage
 import widgets/toasts
 import ./rules/game { Game }
 import ./rules/keeping { KeptGame }
 
-const key = "kept-game"
+pub const key = "kept-game"
 
 // In other areas, a browser that's killed can lose its last minute of moves.
 const area = page.StorageArea.unsent
@@ -17,6 +18,9 @@ pub fn load() -> Game? { keeping.resume(try @slot.value) }
 
 // A tab that was frozen may not have heard of the latest moves.
 pub fn refresh() { @slot.read_again() }
+
+// This goes round the slot, which stops taking other tabs' moves once a save of its own has failed.
+pub fn newest() -> KeptGame? { json.try_decode<KeptGame>(try Storage.get(area, key)) }
 
 pub fn save(game: Game) {
   @slot.set(keeping.keep(game))

@@ -223,6 +223,99 @@ test "Play begins a different game, even on the same field" {
   expect offer(open_tab("/")) == "Round 1 of 10 · 24 points"
 }
 
+test "a page that hasn't heard of later moves takes none from its old place" {
+  first = game_at_sliders()
+  button = each("Count the arms", look_again)
+  later = open_tab("/", browser: "elsewhere")
+  later.store(:unsent, "kept-game", first.stored(:unsent, "kept-game"))
+  later.click("Carry on")
+  estimate(later, 10, 10)
+  later.click("Skip")
+  later.click("Next round")
+  count_flower(later, 19, 11)
+  kept_game = later.stored(:unsent, "kept-game")
+  first.store(:unsent, "kept-game", kept_game, is_heard: false)
+  first.click(button)
+  expect standing(first) == ["Round 2 of 10", "124 points", "Exactly right!"]
+  expect first.stored(:unsent, "kept-game") == kept_game
+}
+
+test "a look that one tab takes is spent in the other, and isn't cut short by it" {
+  (first, second) = (start_game(), carry_on_in_new_tab())
+  for (looker, other, button) in [(first, second, "Open the flower"), (second, first, look_again)] {
+    looker.show()
+    looker.click(button)
+    wait(5900ms)
+    expect looker.is_visible(css(".seeds")) and not other.is_visible(css(".seeds"))
+    wait(1s)
+    expect other.is_enabled(look_again) == (button != look_again)
+  }
+}
+
+test "a tab that catches up leaves its coloring and its guess behind" {
+  (first, second) = (game_at_sliders(), carry_on_in_new_tab())
+  estimate(first, 21, 13)
+  second.click("Next round")
+  second.click("Open the flower")
+  expect first.texts(css(".guess")) == ["10", "10"]
+  estimate(first, 19, 11)
+  first.click("Skip")
+  wait(10s)
+  expect first.texts(css(".score, .count")) == ["200 points", "19", "11"]
+}
+
+test "a tab whose move couldn't be stored still catches up" {
+  (first, second) = (start_game(), carry_on_in_new_tab())
+  first.set_storage_full(true)
+  glimpse(first)
+  first.set_storage_full(false)
+  count_flower(second, 21, 13)
+  expect standing(first) == ["Round 1 of 10", "100 points", "Exactly right!"]
+}
+
+test "a page plays on if the kept game is gone, is behind it, or couldn't have been played" {
+  tab = game_at_sliders()
+  at_sliders = tab.stored(:unsent, "kept-game") else panic("it's kept")
+  estimate(tab, 21, 13)
+  tab.click("Skip")
+  at_result = tab.stored(:unsent, "kept-game") else panic("it's kept")
+  impossible = at_result.replace("]}]", `]},{"picked":0}]`)
+  expect impossible != at_result
+  tab.store(:unsent, "kept-game", each("null", "daisy", at_sliders, impossible))
+  tab.click("Next round")
+  expect offer(open_tab("/")) == "Round 2 of 10 · 100 points"
+}
+
+test "if two pages came to answer a round differently, the kept answer stands" {
+  tab = game_at_sliders()
+  estimate(tab, 21, 13)
+  at_result = tab.stored(:unsent, "kept-game") else panic("it's kept")
+  tab.click("Skip")
+  tab.click("Next round")
+  tab.store(:unsent, "kept-game", at_result.replace("[21,13,", "[10,10,"))
+  expect standing(tab) == ["Round 1 of 10", "24 points", "That one fooled you"]
+}
+
+// A game at its first result, as it was stored before games had ids.
+fn game_with_no_id(field: Int, left: Int) -> Text {
+  `{"field":`
+    + "{field}"
+    + `,"is_timed":true,"answers":[{"counted":[`
+    + "{left}"
+    + `,13,false]}],"phase":"revealed","looked_twice":false}`
+}
+
+test "a game with no id is caught up with too, and isn't taken for another that has none" {
+  first = open_tab("/")
+  first.store(:unsent, "kept-game", game_with_no_id(7, 21))
+  first.click("Carry on")
+  second = carry_on_in_new_tab()
+  second.click("Next round")
+  expect standing(first) == ["Round 2 of 10", "100 points", "Keep your eye on the ring"]
+  first.store(:unsent, "kept-game", each(game_with_no_id(7, 20), game_with_no_id(8, 21)))
+  expect standing(first) == ["Round 2 of 10", "100 points", "Keep your eye on the ring"]
+}
+
 test "a timer that runs out in one tab doesn't take back an answer from another" {
   first = start_game()
   first.click("Open the flower")
@@ -231,8 +324,18 @@ test "a timer that runs out in one tab doesn't take back an answer from another"
   estimate(second, 20, 13)
   first.show()
   wait(7s)
-  expect first.is_visible("How many arms?")
+  expect standing(first) == ["Round 1 of 10", "90 points", "A sharp eye"]
   expect offer(open_tab("/")) == "Round 1 of 10 · 90 points"
+}
+
+test "a timer that runs out doesn't replace another tab's game" {
+  first = game_at_round_3()
+  first.click("Open the flower")
+  _ = start_game()
+  first.show()
+  wait(7s)
+  expect first.is_visible("How many arms?")
+  expect offer(open_tab("/")) == "Round 1 of 10 · 0 points"
 }
 
 test "closing a flower by hand is a move" {

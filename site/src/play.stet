@@ -1,11 +1,14 @@
 // The game that's being played, and the clocks that pace it.
+import page
 import storage
 import ./drawing/lighting { Lighting }
 import ./kept
 import ./links
+import ./rules/catching_up
 import ./rules/deal { Field, Kind, highest_guess, last_field, lowest_guess }
 import ./rules/game { Game, Total }
 import ./rules/head { Side }
+import ./rules/keeping
 import ./rules/puzzles { MarkedHead }
 import ./rules/spirals { Counts }
 
@@ -27,6 +30,7 @@ pub var lit = Lighting {}
 // This is on show in place of the head that was asked. It's no part of the game, and isn't kept.
 pub var regrown: MarkedHead? = none
 
+live _other_pages = storage.watch(kept.key, on.outside_change: catch_up())
 live classic_record = storage.slot<Total>("best-score", 0)
 live wild_record = storage.slot<Total>("best-wild-score", 0)
 
@@ -42,24 +46,45 @@ pub fn set_timed(timed: Bool) { @is_next_game_timed = timed }
 pub fn set_next_kind(kind: Kind) { @next_kind = kind }
 
 pub fn start(field: Field?) {
-  @current = Game(field else new_field(), @is_next_game_timed)
+  game = Game(field else new_field(), @is_next_game_timed, id: page.uuid())
+  kept.save(game)
+  @current = game
   @guess = first_guess
-  keep_game()
 }
 
 pub fn carry_on() {
   kept.refresh()
-  @current = kept.load()
-  if @current is some(playing) { @next_kind = playing.field.kind }
-  if @current?.outcome() is some(:counted(marked, _, _)) { show_arms(marked.answer, none) }
+  if kept.load() is some(game) { take_up(game) }
+}
+
+fn take_up(game: Game) {
+  @current = game
+  @next_kind = game.field.kind
+  @guess = first_guess
+  @regrown = none
+  color_in.stop()
+  if game.outcome() is some(:counted(marked, _, _)) { show_arms(marked.answer, none) }
 
   // A browser that was killed may have kept the last answer, and lost the best score that it set.
   record_best()
 }
 
-// Each of the player's moves ends with this.
-fn keep_game() {
+// Takes up this page's game where another page has left it. Returns false if there was no need.
+fn catch_up() -> ignorable Bool {
+  own = @current else return false
+  newest = kept.newest() else return false
+  if not catching_up.is_needed(own, newest) { return false }
+  take_up(keeping.resume(newest) else return false)
+  true
+}
+
+// Each of the player's moves goes through this. A page may not have heard that its game has gone
+// on, and then it catches up in place of moving, and returns false.
+fn make_move(move: fn(edit Game)) -> ignorable Bool {
+  if catch_up() { return false }
+  if edit @current is some(playing) { move(edit playing) }
   if @current is some(playing) { kept.save(playing) }
+  true
 }
 
 // Any field of the chosen kind but the one that has just been played.
@@ -74,32 +99,29 @@ fn new_field() -> Field {
 }
 
 pub fn open_flower() {
-  if edit @current is some(playing) { playing.open_flower() }
-  @looked_for = 0s
-  keep_game()
+  if make_move(playing => playing.open_flower()) { @looked_for = 0s }
 }
 
 pub fn close_flower() {
   if @looked_for < shortest_glimpse { return }
-  if edit @current is some(playing) { playing.close_flower() }
-  keep_game()
+  make_move(playing => playing.close_flower())
 }
 
 // The open flower runs this, so a glimpse is only used up while it can be seen. It goes by the
 // clock, since a tick can come late or be cut short.
 pub fn time_glimpse() {
   began = Clock.monotonic() - @looked_for
-  on_exit(() => catch_up(began))
+  on_exit(() => read_clock(began))
   while @looked_for < glimpse_time {
     await sleep(min(tick, glimpse_time - @looked_for))
-    catch_up(began)
+    read_clock(began)
   }
 
   // This isn't the player's move, so it mustn't replace a game that another tab has kept since.
   if edit @current is some(playing) and playing.is_timed { playing.close_flower() }
 }
 
-fn catch_up(began: MonotonicTime) { @looked_for = min(Clock.monotonic() - began, glimpse_time) }
+fn read_clock(began: MonotonicTime) { @looked_for = min(Clock.monotonic() - began, glimpse_time) }
 
 pub fn set_guess(side: Side, arms: Int) {
   allowed = arms.clamp(lowest_guess, highest_guess)
@@ -110,9 +132,9 @@ pub fn set_guess(side: Side, arms: Int) {
 }
 
 pub fn submit_guess() {
-  if edit @current is some(playing) { playing.estimate(@guess) }
+  counts = @guess
+  if not make_move(playing => playing.estimate(counts)) { return }
   if @current?.outcome() is some(:counted(marked, _, _)) { color_in(marked.answer) }
-  keep_game()
 }
 
 pub action color_in(answer: Counts) {
@@ -138,11 +160,10 @@ pub fn swap_heads(asked: MarkedHead) {
 }
 
 pub fn choose(choice: Size) {
-  if edit @current is some(playing) { playing.choose(choice) }
+  make_move(playing => playing.choose(choice))
 
   // The player may leave as soon as the last answer is in.
   record_best()
-  keep_game()
 }
 
 fn record_best() {
@@ -155,8 +176,7 @@ fn record_best() {
 }
 
 pub fn advance() {
-  if edit @current is some(playing) { playing.advance() }
+  make_move(playing => playing.advance())
   @regrown = none
   @guess = first_guess
-  keep_game()
 }

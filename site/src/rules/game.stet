@@ -16,6 +16,8 @@ pub type Phase = waiting | glimpsing | answering | revealed | finished
 Phase is Json
 
 pub type Game {
+  // This tells two games on one field apart. A game that was kept before there were ids has none.
+  pub readonly id: Text?,
   pub readonly field: Field,
   pub readonly is_timed: Bool,
   pub readonly puzzle: Puzzle,
@@ -64,12 +66,12 @@ spec fn asked(outcome: Outcome) -> Puzzle {
   }
 }
 
-pub fn Game.new(field: Field, is_timed: Bool) -> Game {
-  claim result.field == field and result.is_timed == is_timed
+pub fn Game.new(field: Field, is_timed: Bool, id: Text? = none) -> Game {
+  claim result.id == id and result.field == field and result.is_timed == is_timed
   claim result.round == 1 and result.is_untouched()
 
   puzzle = deal.puzzle(field, 1)
-  Game { field, is_timed, phase: first_phase(puzzle), puzzle }
+  Game { id, field, is_timed, phase: first_phase(puzzle), puzzle }
 }
 
 // The round is as it was dealt.
@@ -78,7 +80,7 @@ pub spec fn Game.is_untouched(self) -> Bool {
 }
 
 pub spec fn Game.is_in_round_of(self, other: Game) -> Bool {
-  @field == other.field and @is_timed == other.is_timed and @round == other.round
+  @id == other.id and @field == other.field and @is_timed == other.is_timed and @round == other.round
 }
 
 fn first_phase(puzzle: Puzzle) -> Phase {
@@ -196,7 +198,8 @@ pub fn Game.choose(edit self, choice: Size) {
 }
 
 pub fn Game.advance(edit self) {
-  claim @outcomes == old @outcomes and @field == old @field and @is_timed == old @is_timed
+  claim @id == old @id and @field == old @field and @is_timed == old @is_timed
+  claim @outcomes == old @outcomes
   claim if old @phase != :revealed {
     identical(self, old self)
   } else if old @round == 10 {

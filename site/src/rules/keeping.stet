@@ -11,6 +11,7 @@ import ./spirals { Counts }
 // It has a classic `field` or a `wild` one, as a link does. A page from before there were wild
 // fields needs `field`, so it can't mistake a wild game for a classic one.
 pub data KeptGame {
+  id: Text? = none,
   field: FieldNumber?,
   wild: FieldNumber? = none,
   is_timed: Bool,
@@ -34,6 +35,7 @@ pub fn keep(game: Game) -> KeptGame? {
   // A timed look is spent as soon as it begins, or a reload would wind its clock back.
   is_look_spent = game.is_timed and game.phase == :glimpsing
   KeptGame {
+    id: game.id,
     field: game.field.number_if(:classic),
     wild: game.field.number_if(:wild),
     is_timed: game.is_timed,
@@ -61,9 +63,9 @@ pub fn resume(kept: KeptGame) -> Game? {
 
   if not kept.answers.all(fits_sliders) { return none }
   field = try deal.named_field(kept.field, kept.wild)
-  var game = Game(field, kept.is_timed)
+  var game = Game(field, kept.is_timed, id: kept.id)
   for at, answer in kept.answers {
-    invariant game.field == field and game.is_timed == kept.is_timed
+    invariant game.id == kept.id and game.field == field and game.is_timed == kept.is_timed
     invariant if is_possible(kept) {
       (if at == 0 { game.is_untouched() } else { game.phase == :revealed })
         and game.outcomes.size == at
@@ -107,7 +109,7 @@ spec fn can_answer(round: Int, answer: Answer) -> Bool {
 // Carrying on loses nothing and gains nothing, except that a timed look is over.
 pub proof fn carrying_on_changes_nothing(game: Game, kept: KeptGame, resumed: Game) {
   require keep(game) == kept and resume(kept) == resumed
-  claim resumed.field == game.field and resumed.is_timed == game.is_timed
+  claim resumed.id == game.id and resumed.field == game.field and resumed.is_timed == game.is_timed
   claim resumed.round == game.round and resumed.looked_twice == game.looked_twice
   claim resumed.outcomes == game.outcomes and resumed.score() == game.score()
   claim resumed.phase

@@ -10,7 +10,7 @@ fn expect_to_come_back(game: Game) {
 
 test "a game comes back as it was after every move, except that a timed look is over" {
   set_time_limit(120s)
-  var game = Game(Field { kind: each(:classic, :wild), number: 7 }, each(true, false))
+  var game = Game(Field { kind: each(:classic, :wild), number: 7 }, each(true, false), id: "a")
   for round in 1..=10 {
     expect_to_come_back(game)
     for _ in 0..=round % 2 {
