@@ -1,5 +1,6 @@
 // Several pages that share one kept game, and don't always hear of each other's moves.
 import json
+import random
 import test_tabs { BrowserTab, css, open_tab, wait }
 import ./player { estimate }
 import ./rules/keeping { KeptGame }
@@ -78,17 +79,17 @@ fn Table.move(edit self, seat: Seat, deaf: Seat, wants_second_look: Bool) {
   }
 }
 
-test "while a game is the kept one, no page takes back its answers or gives it more looks" (
-  is_timed: Bool,
-  steps: [(Seat, Deed, Seat); 10],
-) {
+test "while a game is the kept one, no page takes back its answers or gives it more looks" {
   set_time_limit(120s)
+  (is_timed, seed) = (each(true, false), each(1..=12))
+  var chance = random.new(seed)
   var table = Table { pages: ["a", "b", "c"].map(name => open_tab("/?field=7", browser: name)) }
   if not is_timed { table.pages[0].click("No timer") }
   table.pages[0].click("Play")
   table.share(0, 0)
   for page in table.pages[1..] { page.click("Carry on") }
-  for at, (seat, deed, deaf) in steps {
+  for at in 0..20 {
+    (seat, deaf, deed) = (chance.below(3), chance.below(3), Deed.all[chance.below(Deed.all.size)])
     page = table.pages[seat]
     match deed {
       :one_move | :two_moves | :three_moves => for _ in 0..=Int(deed) {
