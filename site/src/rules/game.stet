@@ -80,7 +80,10 @@ pub spec fn Game.is_untouched(self) -> Bool {
 }
 
 pub spec fn Game.is_in_round_of(self, other: Game) -> Bool {
-  @id == other.id and @field == other.field and @is_timed == other.is_timed and @round == other.round
+  @id == other.id
+    and @field == other.field
+    and @is_timed == other.is_timed
+    and @round == other.round
 }
 
 fn first_phase(puzzle: Puzzle) -> Phase {
