@@ -1,5 +1,5 @@
 // The moment when a flower's coloring ends, and its result takes Skip's place.
-import test_tabs { BoundingBox, BrowserTab, css, open_blank_tab, wait }
+import test_tabs { BoundingBox, BrowserTab, css, open_blank_tab, open_tab, wait }
 import ../drawing/lighting
 import ../player { estimate, glimpse }
 import ../rules/spirals { Counts }
@@ -51,5 +51,58 @@ test "a late Enter on Skip leaves the result, and another begins the next round"
   expect tab.texts(css(".round, .points")) == ["Round 1 of 10", "100 points"]
   wait(1s)
   tab.press("enter")
+  expect tab.texts(css(".round")) == ["Round 2 of 10"]
+}
+
+// Wild field 7's sixth round, after a second look, where the result is at its tallest.
+fn color_in_near_miss(tab: BrowserTab) {
+  answers = List.filled(5, `{"counted":[2,2,false]}`).join(",")
+  tab.store(
+    :unsent,
+    "kept-game",
+    `{"wild":7,"is_timed":true,"answers":[`
+      + answers
+      + `],"phase":"answering","looked_twice":true}`,
+  )
+  tab.reload()
+  tab.click("Carry on")
+  estimate(tab, 60, 13)
+}
+
+// The sizes lie on both sides of each break in the layout of the scene and the header.
+test "in a window of any shape, the head stays where it is when its coloring ends or is skipped" {
+  set_time_limit(120s)
+  width = each(320, 540, 550, 800, 810, 1000, 1280)
+  tab = open_tab("/")
+  tab.set_frame_rate(4)
+  for at, height in [180, 330, 540, 550, 640, 800] {
+    tab.resize(width, height)
+    color_in_near_miss(tab)
+    wait(600ms)
+    head = tab.bounding_box(css(".disk"))
+    expect head.y >= 0.0 and head.y + head.height <= F64(height)
+    if at == width / 10 % 6 { wait(10s) } else { tab.press("enter") }
+    wait(1s)
+    expect tab.is_focused("Next round")
+    expect (width, height, tab.bounding_box(css(".disk"))) == (width, height, head)
+  }
+}
+
+test "no press that begins within half a second of the coloring's end leaves the result" {
+  set_time_limit(120s)
+  (lateness, key) = (each(1ms, 250ms, 499ms), each("enter", "space", "pointer"))
+  tab = nearly_colored(1280, 800)
+  wait(100ms + lateness)
+  if key == "pointer" {
+    tab.click("Next round")
+  } else {
+    tab.key_down(key)
+    wait(100ms)
+    tab.key_up(key)
+  }
+
+  expect tab.texts(css(".round, .points")) == ["Round 1 of 10", "100 points"]
+  wait(501ms - lateness)
+  if key == "pointer" { tab.click("Next round") } else { tab.press(key) }
   expect tab.texts(css(".round")) == ["Round 2 of 10"]
 }
