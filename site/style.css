@@ -71,6 +71,7 @@ button.primary:hover { background: #ffd35c }
 /* In a short window, the flower stays in sight while the controls scroll beside it. */
 @media (height < 34rem) and (min-width: 34rem) {
   .scene { grid-template-columns: min(100dvh, 100% - 20rem) minmax(0, 26rem); gap: 1rem; align-items: start }
-  .scene > :first-child { position: sticky; top: 0 }
+  /* The margin keeps the page's end from pushing it up, only to drop back when a result comes. */
+  .scene > :first-child { position: sticky; top: 0; margin-bottom: -2rem }
   .scene .flower { max-height: none }
 }

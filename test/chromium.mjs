@@ -64,12 +64,13 @@ async function openTab(call, origin) {
   const { targetId } = await call("Target.createTarget", { url: "about:blank" })
   const { sessionId } = await call("Target.attachToTarget", { targetId, flatten: true })
   const send = (method, params) => call(method, params, sessionId)
-  await send("Emulation.setDeviceMetricsOverride", {
-    width: 1280, height: 800, deviceScaleFactor: 2, mobile: false,
-  })
+  const resize = (width, height) =>
+    send("Emulation.setDeviceMetricsOverride", { width, height, deviceScaleFactor: 2, mobile: false })
+  await resize(1280, 800)
 
   return {
     send,
+    resize,
     visit: address => send("Page.navigate", { url: origin + address }),
     // Runs a function in the page, so it can use nothing but its arguments.
     async run(code, ...args) {

@@ -74,6 +74,7 @@ test "on a phone, a new round starts with its whole flower in view" {
   tab.resize(340, 560)
   tab.click("Play")
   count_flower(tab, 10, 10)
+  tab.scroll_by(css(".flower"), 0.0, 500.0)
   expect tab.bounding_box(css(".flower")).y < 0.0
   tab.click("Next round")
   tab.click("Open the flower")

@@ -16,6 +16,7 @@ pub const glimpse_time = 6s
 
 const first_guess = Counts { left: 10, right: 10 }
 const tick = 100ms
+const reaction_time = 500ms
 
 // A flower can't be closed sooner than this, so that a double press doesn't waste a glimpse.
 const shortest_glimpse = 500ms
@@ -146,6 +147,14 @@ pub action color_in(answer: Counts) {
   }
 
   @lit.focus = none
+  hold_result()
+}
+
+// While this runs, a press was probably meant for Skip, which has just gone.
+pub action hold_result() {
+  restart if running
+
+  await sleep(reaction_time)
 }
 
 pub fn show_arms(answer: Counts, focus: Side?) {
@@ -176,6 +185,7 @@ fn record_best() {
 }
 
 pub fn advance() {
+  if hold_result.running { return }
   make_move(playing => playing.advance())
   @regrown = none
   @guess = first_guess

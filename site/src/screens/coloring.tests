@@ -1,16 +1,10 @@
 // The moment when a flower's coloring ends, and its result takes Skip's place.
-import test_tabs { BoundingBox, BrowserTab, css, open_blank_tab, open_tab, wait }
-import ../drawing/lighting
+import test_tabs { BoundingBox, BrowserTab, becomes_true, css, open_blank_tab, open_tab, wait }
 import ../player { estimate, glimpse }
-import ../rules/spirals { Counts }
 
 with test_tabs
 
-fn coloring_time(answer: Counts) -> Duration {
-  Duration.from_ms(lighting.steps(answer).sum(((_, hold)) => hold.ms()))
-}
-
-// Field 7's first round, with a tenth of a second of its coloring to go.
+// Field 7's first round, with the last of its arms just lit.
 fn nearly_colored(width: Int, height: Int) -> BrowserTab {
   tab = open_blank_tab()
   tab.add_touch_screen()
@@ -20,8 +14,13 @@ fn nearly_colored(width: Int, height: Int) -> BrowserTab {
   tab.click("Play")
   glimpse(tab)
   estimate(tab, 21, 13)
-  wait(coloring_time(Counts { left: 21, right: 13 }) - 100ms)
+  expect becomes_true(10s, () => tab.texts(css(".count")) == ["21", "13"])
   tab
+}
+
+fn wait_past_end(tab: BrowserTab, lateness: Duration) {
+  expect becomes_true(1s, () => not tab.is_visible("Skip"))
+  wait(lateness)
 }
 
 fn tap_place(tab: BrowserTab, place: BoundingBox) {
@@ -37,8 +36,8 @@ test "on a phone, the head stays put as its coloring ends, and a late tap on Ski
   tab = nearly_colored(width, height)
   (head, skip) = (tab.bounding_box(css(".disk")), tab.bounding_box("Skip"))
   expect head.y >= 0.0 and head.y + head.height <= F64(height)
-  wait(300ms)
-  expect not tab.is_visible("Skip") and tab.bounding_box(css(".disk")) == head
+  wait_past_end(tab, 200ms)
+  expect tab.bounding_box(css(".disk")) == head
   tap_place(tab, skip)
   expect tab.texts(css(".round, .points")) == ["Round 1 of 10", "100 points"]
 }
@@ -46,7 +45,7 @@ test "on a phone, the head stays put as its coloring ends, and a late tap on Ski
 test "a late Enter on Skip leaves the result, and another begins the next round" {
   set_time_limit(120s)
   tab = nearly_colored(1280, 800)
-  wait(300ms)
+  wait_past_end(tab, 200ms)
   tab.press("enter")
   expect tab.texts(css(".round, .points")) == ["Round 1 of 10", "100 points"]
   wait(1s)
@@ -69,6 +68,12 @@ fn color_in_near_miss(tab: BrowserTab) {
   estimate(tab, 60, 13)
 }
 
+// The page scrolls by whole pixels, so a flower may be a fraction of one from where it sticks.
+fn expect_head_at(tab: BrowserTab, place: BoundingBox) {
+  head = tab.bounding_box(css(".disk"))
+  expect head.x == place.x and head.y.is_near(place.y, 0.5) and head.width == place.width
+}
+
 // The sizes lie on both sides of each break in the layout of the scene and the header.
 test "in a window of any shape, the head stays where it is when its coloring ends or is skipped" {
   set_time_limit(120s)
@@ -84,15 +89,28 @@ test "in a window of any shape, the head stays where it is when its coloring end
     if at == width / 10 % 6 { wait(10s) } else { tab.press("enter") }
     wait(1s)
     expect tab.is_focused("Next round")
-    expect (width, height, tab.bounding_box(css(".disk"))) == (width, height, head)
+    expect_head_at(tab, head)
   }
+}
+
+test "a head that the player has scrolled stays where they left it" {
+  set_time_limit(120s)
+  (width, height) = each((320, 330), (375, 553), (800, 330), (1280, 530))
+  tab = open_tab("/")
+  tab.resize(width, height)
+  color_in_near_miss(tab)
+  tab.scroll_by(css(".flower"), 0.0, 1000.0)
+  head = tab.bounding_box(css(".disk"))
+  tab.click("Skip")
+  wait(1s)
+  expect_head_at(tab, head)
 }
 
 test "no press that begins within half a second of the coloring's end leaves the result" {
   set_time_limit(120s)
   (lateness, key) = (each(1ms, 250ms, 499ms), each("enter", "space", "pointer"))
   tab = nearly_colored(1280, 800)
-  wait(100ms + lateness)
+  wait_past_end(tab, lateness)
   if key == "pointer" {
     tab.click("Next round")
   } else {

@@ -13,3 +13,8 @@ progress::-webkit-progress-value { transition: inline-size 0.1s linear }
 @media (min-width: 50.01rem) {
   .panel.steady { align-content: start; min-height: 33rem }
 }
+
+/* A result can make the page long enough for a scroll bar, which would push the head aside. */
+@media (max-width: 50rem) {
+  :global(html):has(.steady) { scrollbar-gutter: stable }
+}

@@ -1,4 +1,5 @@
 // What the player is told after estimating.
+import browser
 import ../play
 import ../rules/game { Game }
 import ../rules/head { Angle, Head, Side, degrees, golden_angle }
@@ -71,8 +72,21 @@ pub view Verdict(
         "At the golden angle"
       </button>
     }
-    <button class="primary" autofocus on.click={play.advance()}>"Next round"</button>
+    <NextRound/>
   }
+}
+
+// With `autofocus`, this would scroll the head away. Space presses a button as it's let go, which
+// may be after the result has stopped being held.
+view NextRound() {
+  <button
+    class="primary"
+    on.mount={element.focus(prevent_scroll: true)}
+    on.keydown.space={if play.hold_result.running { event.prevent_default() }}
+    on.click={play.advance()}
+  >
+    "Next round"
+  </button>
 }
 
 // The points for both directions, before any are taken off.
