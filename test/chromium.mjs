@@ -49,12 +49,14 @@ function launch(profile) {
   const browser = spawn(CHROME ?? CHROME_PATH ?? "chromium", flags, {
     stdio: ["ignore", "ignore", "ignore", "pipe", "pipe"],
     timeout: 300_000,
+    detached: true,
   }).setMaxListeners(0)
   const hasStopped = once(browser, "exit")
   return {
     call: connect(browser),
     async stop(signal) {
-      browser.kill(signal)
+      // This signals its helpers too, one of which would otherwise live to write out its storage.
+      if (browser.exitCode === null && browser.signalCode === null) process.kill(-browser.pid, signal)
       await hasStopped
     },
   }
