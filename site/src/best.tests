@@ -60,9 +60,9 @@ test "the best scores that an older page stored still stand" {
 
 test "whenever the browser is killed, a garden shows the best of its kind so far" {
   set_time_limit(120s)
-  ((classic, wild), seed) = (each((0, 0), (650, 450)), each(1..=4))
+  (classic, wild) = each((0, 0), (650, 450))
   tab = open_with_older_bests(classic, wild)
-  var chance = random.new(seed), bests = [classic, wild]
+  var chance = random.new(each(1..=4)), bests = [classic, wild]
   for _ in 0..8 {
     (kind, hundreds, is_timed) = (Kind.all[chance.below(2)], chance.below(11), chance.below(4) > 0)
     if is_timed { bests[Int(kind)] = max(bests[Int(kind)], 100 * hundreds) }

@@ -1,12 +1,13 @@
 // The game that's being played, and the clocks that pace it.
 import page
 import storage
+import ./best
 import ./drawing/lighting { Lighting }
 import ./kept
 import ./links
 import ./rules/catching_up
 import ./rules/deal { Field, Kind, highest_guess, last_field, lowest_guess }
-import ./rules/game { Game, Total }
+import ./rules/game { Game }
 import ./rules/head { Side }
 import ./rules/keeping
 import ./rules/puzzles { MarkedHead }
@@ -32,15 +33,6 @@ pub var lit = Lighting {}
 pub var regrown: MarkedHead? = none
 
 live _other_pages = storage.watch(kept.key, on.outside_change: catch_up())
-live classic_record = storage.slot<Total>("best-score", 0)
-live wild_record = storage.slot<Total>("best-wild-score", 0)
-
-pub fn best_score(kind: Kind) -> Total {
-  match kind {
-    :classic => @classic_record.value
-    :wild => @wild_record.value
-  }
-}
 
 pub fn set_timed(timed: Bool) { @is_next_game_timed = timed }
 
@@ -67,7 +59,7 @@ fn take_up(game: Game) {
   if game.outcome() is some(:counted(marked, _, _)) { show_arms(marked.answer, none) }
 
   // A browser that was killed may have kept the last answer, and lost the best score that it set.
-  record_best()
+  best.record(game)
 }
 
 // Takes up this page's game where another page has left it. Returns false if there was no need.
@@ -172,16 +164,7 @@ pub fn choose(choice: Size) {
   make_move(playing => playing.choose(choice))
 
   // The player may leave as soon as the last answer is in.
-  record_best()
-}
-
-fn record_best() {
-  playing = @current else return
-  score = playing.timed_score() else return
-  match playing.field.kind {
-    :classic => @classic_record.change(best => best = max(best, score))
-    :wild => @wild_record.change(best => best = max(best, score))
-  }
+  if @current is some(playing) { best.record(playing) }
 }
 
 pub fn advance() {

@@ -1,5 +1,6 @@
 // The end of a game, where each round has grown into a sunflower as tall as its score.
 import widgets/toasts
+import ../best
 import ../drawing/plant { Plant }
 import ../links
 import ../play
@@ -24,7 +25,7 @@ fn caption(outcome: Outcome) -> Text {
 
 pub view Garden(played: Game) {
   var uncopied: Text? = none
-  live best = play.best_score(played.field.kind)
+  live best_score = best.score(played.field.kind)
   live place = if played.field.kind == :wild { " on a wild field" } else { "" }
 
   fn copy_challenge() {
@@ -44,7 +45,7 @@ pub view Garden(played: Game) {
       <h2 class="headline" tabindex="-1" autofocus>{rank(played.score())}</h2>
       <p class="points">
         <strong>"{played.score()} of {top_score} points"</strong>
-        if @best > 0 { " · Your best against the timer{@place} is {@best}" }
+        if @best_score > 0 { " · Your best against the timer{@place} is {@best_score}" }
       </p>
     </div>
     <ol class="bed" aria-label="Points by round">
