@@ -2,7 +2,7 @@ import test_tabs { BrowserTab, css, open_blank_tab, wait }
 import ../picture { expect_seeds, outlined_seeds }
 import ../rules/deal { Field }
 import ../rules/ruler
-import ../player { count_all_flowers, count_flower, shapes_in, start_game }
+import ../player { count_all_flowers, count_flower, play_perfectly, shapes_in, start_game }
 
 with test_tabs
 
@@ -138,6 +138,34 @@ test "in a window of any shape, an enlarged head is as large as a counting flowe
     // The second press may land on a head, and mustn't pick it.
     tab.double_click("Put it back")
     expect tab.count(css("dialog, .chosen")) == 0
+  }
+}
+
+// Enlarges A and puts it back, and returns how wide its disk was.
+fn expect_enlarged(tab: BrowserTab, width: Int, height: Int) -> F64 {
+  tab.resize(width, height)
+  in_lineup = tab.bounding_box(css(".suspect:first-child .disk"))
+  tab.click("Enlarge A")
+  wait(600ms)
+  (flower, disk) = (tab.bounding_box(css("dialog .flower")), tab.bounding_box(css("dialog .disk")))
+  expect disk.width >= 1.2 * in_lineup.width
+  expect flower.x >= 0.0 and flower.x + flower.width <= F64(width)
+  expect flower.y >= 0.0 and flower.y + flower.height <= F64(height)
+  expect not tab.overflows_horizontally(css("dialog"))
+  tab.press("escape")
+  disk.width
+}
+
+test "Enlarge makes a flower a fifth wider or more, in lineups of three and four, picked or not" {
+  set_time_limit(120s)
+  (round, tab) = (each(7, 10), start_game())
+  tab.set_frame_rate(4)
+  play_perfectly(tab, Field.classic(7), 1, round - 1)
+  if each(false, true) { tab.click("Flower B") }
+  for (width, height) in [
+    (800, 600), (683, 650), (768, 730), (640, 600), (667, 375), (390, 664), (1280, 800),
+  ] {
+    _ = expect_enlarged(tab, width, height)
   }
 }
 
