@@ -1,3 +1,4 @@
+import random
 import test_tabs { BrowserTab, css, open_blank_tab, wait }
 import ../picture { expect_seeds, outlined_seeds }
 import ../rules/deal { Field }
@@ -166,6 +167,28 @@ test "Enlarge makes a flower a fifth wider or more, in lineups of three and four
     (800, 600), (683, 650), (768, 730), (640, 600), (667, 375), (390, 664), (1280, 800),
   ] {
     _ = expect_enlarged(tab, width, height)
+  }
+}
+
+// Half of the windows are small, since that's where the layouts change.
+test "in any window, an enlarged flower fits, and outgrows the lineup's and a counting flower" {
+  set_time_limit(120s)
+  var chance = random.new(each(1..=4)), counting_widths = Map<(Int, Int), F64>()
+  tab = open_blank_tab()
+  tab.set_frame_rate(4)
+  reach_last_count(tab)
+  for at in 0..24 {
+    reach = if at % 2 == 0 { 600 } else { 2400 }
+    (width, height) = (320 + chance.below(reach), 180 + chance.below(reach))
+    tab.resize(width, height)
+    counting_widths[(width, height)] = tab.bounding_box(css(".disk")).width
+  }
+
+  // A lineup of three has the largest heads, and a pick gives an enlarged one the most words.
+  tab.click("Next round")
+  tab.click("Flower B")
+  for (width, height), counting_width in counting_widths {
+    expect expect_enlarged(tab, width, height) >= counting_width - 0.01
   }
 }
 
