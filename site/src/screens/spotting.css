@@ -16,7 +16,8 @@
 .suspect.golden { background: #fbbf2418 }
 .suspect.golden.chosen { border-color: var(--gold) }
 
-.pick { display: block; width: 100%; padding: 0; border-radius: 50%; background: none; opacity: 1; transition: scale 0.2s }
+/* The limit leaves a short window room to enlarge it by a fifth. */
+.pick { display: block; width: 100%; max-width: 80dvh; margin-inline: auto; padding: 0; border-radius: 50%; background: none; opacity: 1; transition: scale 0.2s }
 .pick:enabled:hover { scale: 1.04 }
 
 .suspect p { margin: 0 }
@@ -27,7 +28,16 @@
 .golden .angle { color: var(--gold) }
 .crowding { color: var(--muted-foreground); font-size: 0.875rem }
 
-.enlarged { width: 100%; max-height: 100dvh; padding-block: 1rem; border: 0; background: var(--background) }
+.enlarged { width: fit-content; max-width: 100%; max-height: 100dvh; padding: 0; border: 0; background: var(--background) }
+.close-up { --tallest: 100dvh; display: flex; flex-wrap: wrap; justify-content: center }
+.close-up .panel { flex: 0 0 13rem; gap: 0.5rem; padding: 1rem }
+
+/* It leaves room for its words, beside it or below. In a small window it comes first, and they scroll. */
+.portrait { width: min(var(--tallest), max(100vw - 14rem, 100dvh - 13rem, 60vw - 1rem, 16rem)); max-width: 100% }
+
+@media (min-height: 34rem) {
+  .close-up { --tallest: calc(100dvh - 2rem) }
+}
 
 @media (max-width: 50rem) {
   .suspect { width: 50% }

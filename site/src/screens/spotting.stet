@@ -97,12 +97,13 @@ view Suspect(head: Head, letter: Str, is_revealed: Bool, is_chosen: Bool, on.cho
   </div>
 }
 
-// This is laid out as a counting round is, so that its flower is as large in any window.
 view Enlarged(head: Head, letter: Str, is_revealed: Bool, on.close) {
-  <dialog.Dialog class="page enlarged" aria-label="Flower {letter}, enlarged" on.close={on.close()}>
-    <div class="scene" class.golden={is_revealed and head.is_golden()}>
+  <dialog.Dialog class="enlarged" aria-label="Flower {letter}, enlarged" on.close={on.close()}>
+    <div class="close-up" class.golden={is_revealed and head.is_golden()}>
       // In a small window, a focus on the button would scroll the flower away.
-      <div tabindex="-1" autofocus><Portrait head={head} is_revealed={is_revealed}/></div>
+      <div class="portrait" tabindex="-1" autofocus>
+        <Portrait head={head} is_revealed={is_revealed}/>
+      </div>
       <div class="panel">
         <h2>"Flower {letter}"</h2>
         if is_revealed { <Findings head={head}/> }

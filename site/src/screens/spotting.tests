@@ -103,7 +103,7 @@ test "on a phone, a head is enlarged by touch or by keyboard, and put back witho
   }
 
   wait(1s)
-  expect tab.bounding_box(css("dialog .disk")).width.is_near(counting_width, 0.5)
+  expect tab.bounding_box(css("dialog .disk")).width >= counting_width
   expect_seeds(tab, "dialog", lineup.heads[1])
   expect tab.count(css(".golden, .angle, .squeezed, .chosen, .points")) == 0
   if is_by_touch { tab.tap("Put it back") } else { tab.press("escape") }
@@ -114,7 +114,7 @@ test "on a phone, a head is enlarged by touch or by keyboard, and put back witho
   expect tab.texts(css(".points, .score")) == ["100 points", "100 points"]
 }
 
-test "in a window of any shape, an enlarged head is as large as a counting flower, and in view" {
+test "in a window of any shape, an enlarged head is no smaller than a counting flower, and in view" {
   set_time_limit(120s)
   tab = open_blank_tab()
   reach_last_count(tab)
@@ -132,7 +132,7 @@ test "in a window of any shape, an enlarged head is as large as a counting flowe
     tab.click("Enlarge C")
     wait(600ms)
     disk = tab.bounding_box(css("dialog .disk"))
-    expect disk.width.is_near(counting_width, 0.5)
+    expect disk.width >= counting_width - 0.01
     expect disk.x >= 0.0 and disk.x + disk.width <= F64(width)
     expect disk.y >= 0.0 and disk.y + disk.height <= F64(height)
 
