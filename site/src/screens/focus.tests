@@ -1,0 +1,45 @@
+// The greenhouse's controls scroll under its flower on a phone, and the keyboard has to follow
+// them.
+import test_tabs { BrowserTab, css, role, wait }
+import ../player { count_flower, start_game }
+
+with test_tabs
+
+const menu = "From the field"
+
+fn study_first_flower() -> BrowserTab {
+  tab = start_game()
+  tab.set_frame_rate(4)
+  count_flower(tab, 21, 13)
+  tab.click("Greenhouse")
+  tab
+}
+
+// Presses the key until it reaches the control, and expects each one on the way to be in sight.
+fn walk_to(tab: BrowserTab, control: Str, key: Str, height: Int) {
+  for _ in 0..40 {
+    tab.press(key)
+    if tab.is_focused(role(:tabpanel)) { continue }
+    focused = tab.bounding_box(css(":focus"))
+    expect not focused.overlaps(tab.bounding_box(css(".specimen")))
+
+    // The page scrolls by whole pixels.
+    expect focused.y > -1.0 and focused.y + focused.height < F64(height + 1)
+    if tab.is_focused(control) { return }
+  }
+
+  panic("the key never reached it")
+}
+
+test "on a phone, Shift+Tab stays in sight from Mirror back to the menu, which opens clear" {
+  set_time_limit(120s)
+  (width, height) = each((390, 844), (390, 664), (360, 640))
+  tab = study_first_flower()
+  tab.resize(width, height)
+  walk_to(tab, "Mirror", "tab", height)
+  tab.press("enter")
+  walk_to(tab, menu, "shift+tab", height)
+  tab.press("enter")
+  wait(1s)
+  expect not tab.bounding_box(role(:menu)).overlaps(tab.bounding_box(css(".flower")))
+}
