@@ -1,6 +1,6 @@
 // The greenhouse's controls scroll under its flower on a phone, and the keyboard has to follow
 // them.
-import test_tabs { BrowserTab, css, role, wait }
+import test_tabs { BoundingBox, BrowserTab, css, role, wait }
 import ../player { count_flower, start_game }
 
 with test_tabs
@@ -42,4 +42,36 @@ test "on a phone, Shift+Tab stays in sight from Mirror back to the menu, which o
   tab.press("enter")
   wait(1s)
   expect not tab.bounding_box(role(:menu)).overlaps(tab.bounding_box(css(".flower")))
+}
+
+// The sizes lie on both sides of each break in the scene's layout.
+test "in a window of any shape, whatever Tab or Shift+Tab reaches is in sight" {
+  set_time_limit(120s)
+  width = each(320, 540, 550, 800, 810)
+  tab = study_first_flower()
+  for height in [180, 330, 540, 550, 700, 900] {
+    tab.resize(width, height)
+    walk_to(tab, "Next clear ring", "tab", height)
+    walk_to(tab, "Greenhouse", "shift+tab", height)
+  }
+}
+
+test "however far the page has been scrolled, the menu opens in the same place" {
+  set_time_limit(120s)
+  (width, height) = each((320, 480), (360, 640), (390, 844), (844, 340), (1280, 600))
+  tab = study_first_flower()
+  tab.resize(width, height)
+  var places = List<BoundingBox>()
+  for (distance, is_by_touch) in [(0.0, true), (40.0, true), (40.0, false), (2000.0, false)] {
+    tab.focus(menu)
+    tab.scroll_by(css(".flower"), 0.0, -2000.0)
+    tab.scroll_by(css(".flower"), 0.0, distance)
+    wait(1s)
+    if is_by_touch { tab.tap(menu) } else { tab.press("enter") }
+    wait(1s)
+    places.push(tab.bounding_box(role(:menu)))
+    tab.press("escape")
+  }
+
+  expect places == List.filled(4, places[0])
 }
