@@ -12,6 +12,7 @@
   --line: #ffffff22;
   --wash: #ffffff0b;
   --radius: 12px;
+  --phone-flower-height: min(max(16rem, 44dvh), 100dvh);
   --font-size: 16px;
   --font-heading: "Iowan Old Style", "Palatino Linotype", Palatino, Georgia, "Liberation Serif", serif;
 }
@@ -65,7 +66,7 @@ button.primary:hover { background: #ffd35c }
   .panel { gap: 0.8rem }
   .panel h2 { font-size: 1.5rem }
   .scene { grid-template-columns: minmax(0, 32rem); gap: 0.5rem }
-  .scene .flower { max-height: min(max(16rem, 44dvh), 100dvh) }
+  .scene .flower { max-height: var(--phone-flower-height) }
 }
 
 /* In a short window, the flower stays in sight while the controls scroll beside it. */

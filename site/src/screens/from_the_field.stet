@@ -9,9 +9,13 @@ import ./wording { letters }
 pub view FromTheField(playing: Game, on.choose: Cutting) {
   live offered = cuttings.offered(playing)
 
-  <menus.Menu disabled={@offered.is_empty()} placement={floating.Placement { align: :end }}>
+  <menus.Menu
+    id="from-the-field"
+    disabled={@offered.is_empty()}
+    placement={floating.Placement { align: :end }}
+  >
     view label() { "From the field" <Icon name={icons.chevron_down}/> }
-    <div class="cuttings" role="none">
+    <div class="cuttings" role="none" on.mount={scroll_back()}>
       for cutting in @offered key name(cutting) {
         <menus.MenuItem style.grid-column="{column(cutting)}" on.click={on.choose(cutting)}>
           {name(cutting)}
@@ -19,6 +23,13 @@ pub view FromTheField(playing: Game, on.choose: Cutting) {
       }
     </div>
   </menus.Menu>
+}
+
+// The menu follows its button, which may have been scrolled under the flower. In a very short
+// window, the button isn't on the page's first screenful.
+fn scroll_back() {
+  Window.scroll("html", 0, 0)
+  Window.scroll_into_view("from-the-field")
 }
 
 // The flowers to count fill two columns, and each lineup has its own. One list of twenty wouldn't

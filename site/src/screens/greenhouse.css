@@ -12,4 +12,7 @@
 /* On a phone, the flower stays in sight while its controls scroll. */
 @media (max-width: 50rem) and (min-height: 34rem) {
   .specimen { position: sticky; top: 0; z-index: 2; margin-inline: -1rem; background: #14261fe6; backdrop-filter: blur(12px) }
+
+  /* This brings the focus out from behind it, along with a slider's caption. */
+  :global(html):has(.specimen) { scroll-padding-top: calc(var(--phone-flower-height) + 2.5rem) }
 }
