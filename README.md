@@ -5,13 +5,14 @@ A game of ten rounds. In the first six, a sunflower opens for six seconds, and y
 - An exact count is worth 50 points for its direction. A near miss gets 45 × (1 − 2 × miss ÷ count), rounded down, which falls to nothing when you're off by half. A second look costs 10, or all that you won if that's less. A lineup is worth 100 or nothing.
 - A flower's six seconds only run while it's on show, and not while you're in the greenhouse or another tab.
 - **No timer** keeps a flower open until you close it. A game keeps the setting that it began with, whatever the switch says later.
-- A lineup's heads can each be enlarged to a counting flower's size, and put back, without being picked. That's so after the pick too, when an enlarged head shows its angle and its squeezed seeds.
-- The browser keeps your best timed score for each kind of field, from the moment of the tenth answer. The garden shows the one for the kind that was played. A replayed field may still set it, since it's only your own. A game with no timer never does.
+- The head stays where it is when its coloring ends or is skipped. Next round takes the focus without scrolling, so on a phone it may be below the window. For half a second after the coloring ends by itself, Next round ignores a press, which was probably meant for Skip.
+- A lineup's heads can each be enlarged, and put back, without being picked. That's so after the pick too, when an enlarged head shows its angle and its squeezed seeds. In any window from 320 × 180 up, an enlarged flower fits whole, is at least a fifth wider than in the lineup, and is no smaller than a counting flower.
+- The browser keeps your best timed score for each kind of field, from the moment of the tenth answer. The garden shows the one for the kind that was played. A replayed field may still set it, since it's only your own. A game with no timer never does. **A best score that you've been shown never goes down,** even if the browser is killed, unless the browser refused to store it, which the page then says.
 - **Carry on** takes up a game after a reload, [as set out below](#a-kept-game).
 - **Challenge a friend** copies your score and a link that deals the same ten rounds, or shows them if the browser won't copy. It says "on a wild field" and "with no timer" if the game was played that way. **Play a new field** deals any field but the one just played.
-- The **Greenhouse** grows a head at any angle from 20° to just under 180°, for you to count, rotate and mirror. It shows its ring's size, as in "11.3 units", and can grow the game's own flowers, [as set out below](#from-the-field).
+- The **Greenhouse** grows a head at any angle from 20° to just under 180°, for you to count, rotate and mirror. It shows its ring's size, as in "11.3 units", and can grow the game's own flowers, [as set out below](#from-the-field). Whatever Tab or Shift+Tab reaches there is in sight.
 
-It's HTML and SVG, written in Stet, whose pages are experimental. It has only been tried in Chromium.
+It's HTML and SVG, written in Stet, whose pages are experimental. It has only been tried in Chromium. With a very large browser font, a phone may scroll sideways, and the owner has settled that this stays.
 
     stet run --watch       # serves it at http://127.0.0.1:8080
     stet test --scripts    # runs the tests, some of which need Chromium
@@ -35,6 +36,7 @@ A ring has L arms left and R right when all of these hold, and otherwise it has 
 
 - Left is counterclockwise, going outward.
 - The two families that mustn't be almost equally prominent are a counted one and an uncounted rival. Left and right may be as prominent as each other.
+- Rivals are only sought farther out, which is the way that arms cross the ring. The owner has settled this.
 - The greenhouse keeps the same five rules as the game, and no stricter ones.
 - The ring is white, left arms are blue and right arms pink like their labels and sliders, and squeezed seeds are red.
 - Points are written without a comma, as in 1000.
@@ -65,13 +67,16 @@ What the player sees:
 
 ### A kept game
 
-The browser keeps the game after every move. **Carrying on never takes back an answer, changes the points, or gives more looks or more timed seconds than playing straight through.**
+The browser keeps the game after every move. **Carrying on never takes back an answer, changes the points, or gives more looks or more timed seconds than playing straight through. While a game is the kept one, no reload, Back, Forward or other tab takes back its answers or gives it more looks.**
 
 - When there's a kept game, the first screen's main button is **Carry on**, beside the game's round and points. It returns to the same field and round, with the same answers, points and looks used. An answered round comes back at its result, fully colored in. A guess that wasn't submitted isn't kept.
 - A timed look that was under way is over, so you come back to the sliders with the flower shut. An untimed one is still open.
-- **Play** replaces the kept game, and the page says so. Merely opening a link to another field replaces nothing.
-- Once the garden has been reached, there's nothing to carry on.
-- One game is kept, of either kind. With two tabs, each plays its own game undisturbed, and the one that moved last is kept. A timer that runs out isn't a move. Two tabs that carry on from the same game are two games from then on, so the one that's behind can replace the other.
+- **Play** always begins a different game, even on the same field. That replaces the kept game, and the page says so. Merely opening a link to another field replaces nothing.
+- Once the garden has been reached, there's nothing to carry on. Reaching it is a move, so it clears whichever game is kept, even another tab's. The owner has settled this.
+- One game is kept, of either kind. Different games in two tabs are undisturbed, and the one that moved last is kept. A timer that runs out isn't a move.
+- When the kept game is a page's own, further on, that page catches up as Carry on would, and takes no move from its old place. That goes for another tab, and for a page that Back or Forward returns to.
+- **The limit:** if the kept game is another one, or is gone, a page has nothing to catch up with. It plays on from where it was, even in a round that was answered elsewhere, and its next move is kept. If two pages of one game come to differ that way, the kept one stands, and the other takes it up, even if that's a round or more back.
+- A game that was kept before games had ids still carries on. A page knows it by its field, its timer setting and its moves so far. An older copy of the page, in a tab that's still open, never catches up, and can replace or clear the kept game.
 - Kept data that's unreadable, or that no real play could have led to, counts as no game, and leaves the best score alone.
 - If the browser won't store a move, the game still plays, and the page says once that a reload would lose it. What was kept before is dropped, since carrying on from it would take that move back.
 
@@ -85,7 +90,7 @@ The greenhouse's **From the field** offers this game's flowers so far, classic o
 
 What the player sees:
 
-- From the field is a menu, laid out in columns. Up and Down run through all of its flowers. On the smallest phones it covers the flower while it's open.
+- From the field is a menu, laid out in columns. Up and Down run through all of its flowers. Opening it scrolls the page back, so that it opens where it does on a page that hasn't been scrolled. On the smallest phones it covers the flower while it's open.
 - Mirror is gold while it's on.
 - Choosing a flower grows it with its own angle, number of seeds, rotation and mirroring, and all of the controls then work on it as usual. Choosing it again puts it back as it was.
 - A flower to count brings its ring, and is shown with Both. A wild round 6 brings the head that was asked, even while At the golden angle is pressed.
@@ -105,7 +110,8 @@ What the player sees:
 - **A round's points are as given above.** A closer estimate never scores less, and a second look never scores more. A round gives 100 just for the golden head, or for both exact counts after one look.
 - **A game asks its field's ten puzzles in order,** six to count and then four lineups. An answer that's given in turn is recorded once, against the puzzle that was asked, and a move that's out of turn does nothing. A counting round allows one second look, which no other round pays for. The game ends after the tenth round and no sooner, with 0 to 1000 points.
 - **The score is the sum of the rounds' points,** and is 1000 only if every round gave 100. It's final just when the tenth answer is in.
-- **Carrying on from a kept game gives that game back,** with the same field and kind, timer setting, round, answers, points and looks used. It's at the same point in its round, except that a timed look is over. No timed flower comes back open, whatever was stored. That the kept game holds your latest move isn't proved, and an older copy of the page can replace it.
+- **Carrying on from a kept game gives that game back,** with the same id, field and kind, timer setting, round, answers, points and looks used. It's at the same point in its round, except that a timed look is over. No timed flower comes back open, whatever was stored. That the kept game holds your latest move isn't proved, and an older copy of the page can replace it.
+- **A page is told to catch up whenever its own kept game has an answer, a look or a round that it lacks.** That's for a game with an id. It's never told to for another game, for its own move, in its garden, or if it's in a later round and has all of the kept answers and looks. That Play gives each game a new id, and that a page asks before every move and does as it's told, are only tested.
 - **A kept game is accepted just when it could have been played:** it names one field of one kind, it has ten answers at most, each is one that its round's controls can give, and its looks and its place in the round agree with them. So a real game is always accepted, up to its garden, as long as its guesses are from 2 to 80.
 - **No move changes a game's timer setting, and only a timed game with all ten answers qualifies for the best score.** Saving the best score is only tested.
 - **The flowers listed for the greenhouse are just those of the answered rounds,** each as its field dealt it, and with its own round and place in the lineup. None is from a round that's still to answer. Their order and names are only tested.
@@ -128,11 +134,15 @@ What the player sees:
 - **That the kinds don't mix** through a link, the switch or a best score, and that the header, Carry on and a challenge say when a game is wild. That an older page ignores a kept wild game was tried by hand, and a test holds the stored form that it depends on.
 - **That what's shown is what's scored.** The page tests measure each seed, ring and arm in the picture against the puzzle that was dealt, in all ten classic rounds and the six wild counts. They do the same for a regrown head and an enlarged one, on the first screen and in the greenhouse. No answer shows before the player has given theirs.
 - **From the field.** All twenty flowers of classic and wild field 7 are chosen by name, and their seeds, sliders, and arms or squeezed seeds are measured against the deal. Classic field 7's are also chosen by keyboard, 390 pixels wide, and the open menu is measured in five sizes of window. The game's flower, counts, score and kept data are compared before and after its flower is changed in the greenhouse.
-- **The timer, the best score and the links.** A glimpse lasts six seconds in all, however it's broken up. The saved best is checked after every step of a game. A new game is a new field. The step from one field to another is proved never to stay put.
-- **Keeping a game.** One that's reloaded after every move shows the same screens as one that's played straight through. The tests also try two tabs, a tab that slept through another's moves, damaged data and full storage. A browser that's killed, and one that refuses all storage, have only been tried by hand.
+- **The timer, the best score and the links.** A glimpse lasts six seconds in all, however it's broken up. The saved best is checked after every step of a game, and the garden's after random runs of games and lost writes. test/killed.mjs kills Chromium three seconds after a best of each kind. A new game is a new field. The step from one field to another is proved never to stay put.
+- **Keeping a game.** One that's reloaded after every move shows the same screens as one that's played straight through. The tests also try two tabs, a tab that slept through another's moves, damaged data and full storage. A browser that's killed during a game, and one that refuses all storage, have only been tried by hand.
+- **Catching up.** Three pages move, reload, press Play and miss each other's moves at random, and the kept game may only grow. Games with no id have a test of their own. test/back.mjs goes Back and Forward to pages that Chromium has kept asleep. Two moves within a few milliseconds of each other can still cross, since a browser has no lock on its storage.
 - **That a challenge says "with no timer"** just when its game had none.
 - **The colors,** in field 7's rounds 1 and 7. test/colors.mjs reads the screen's pixels for the ring, the guess sliders, every arm as a line and filled in, and the squeezed seeds, and asks the browser for the color of the labels and counts. It only runs with `--scripts`.
-- **That the head is in view** for each look and while it's colored in, in 36 sizes of window, from 320 × 180 to 1280 × 800. An enlarged head is measured against a counting flower in 20 of them.
+- **That the head is in view** for each look and while it's colored in, in 36 sizes of window, from 320 × 180 to 1280 × 800. It's measured before and after its coloring ends in 42, and test/scroll_bar.mjs does that with a desktop's scroll bar.
+- **A late Skip,** by tap, click, Enter and Space, up to the last millisecond of the half second.
+- **An enlarged flower,** against the window, the lineup and a counting flower, in 96 random sizes of window.
+- **The greenhouse's focus,** by Tab and Shift+Tab through every control in 30 sizes of window, and its menu's place after scrolling in five.
 - **That a verdict's figures add up,** and that each direction has its own arrow.
 - **A refused copy,** with a fake in place of the clipboard, since a test can't make the browser refuse.
 
@@ -142,9 +152,9 @@ Still unseen are the exact shades, since any clear white, blue, pink or red pass
 
 | In site/src | What it has |
 |-|-|
-| rules/ | Heads, counting, dealing, scoring, the game's phases, what's kept of it and which of its flowers the greenhouse may grow, with nearly all of the claims |
+| rules/ | Heads, counting, dealing, scoring, the game's phases, what's kept of it, when a page catches up and which of its flowers the greenhouse may grow, with nearly all of the claims |
 | play.stet, specimen.stet | The state of the game and of the greenhouse |
-| kept.stet | The kept game's place in the browser's storage |
+| kept.stet, best.stet | The places of the kept game and the best scores in the browser's storage |
 | links.stet | Reading and writing a field's link |
 | sharing.stet | The clipboard, behind a port that tests can fake |
 | drawing/ | The flower and what's drawn over it, in SVG |
@@ -154,5 +164,5 @@ Still unseen are the exact shades, since any clear white, blue, pink or red pass
 The page uses Stet's look, icons, tabs, menus, dialog and toasts. It leaves three parts that might have fitted:
 
 - extra/data_table, since the results are a row of plants and not a table.
-- extra/zoomable, since the game is to take in a whole ring at a glance. An enlarged head is shown whole too, at one size, in a dialog.
+- extra/zoomable, since the game is to take in a whole ring at a glance. An enlarged head is shown whole too, in a dialog.
 - widgets/shortcuts, since the focus moves to each next step, so Tab, Enter and the arrows play the whole game.

@@ -26,7 +26,7 @@ pub proof fn playing_on_takes_nothing_back(game: Game, own: KeptGame, other: Gam
   claim every at in 0..6 { looks_taken(game, at) >= looks_taken(other, at) }
 }
 
-// A page that already has all of the kept answers, and is in a later round, is left alone.
+// A page that's in a later round, and has all of the kept answers and looks, is left alone.
 pub proof fn nobody_is_sent_back(game: Game, other: Game, kept: KeptGame) {
   require keeping.keep(other) == kept and game.round > other.round
   require every at in 0..other.outcomes.size { game.outcomes[at] == other.outcomes[at] }

@@ -19,6 +19,8 @@ fn study_first_flower() -> BrowserTab {
 fn walk_to(tab: BrowserTab, control: Str, key: Str, height: Int) {
   for _ in 0..40 {
     tab.press(key)
+
+    // The whole scene is a stop too, flower and all.
     if tab.is_focused(role(:tabpanel)) { continue }
     focused = tab.bounding_box(css(":focus"))
     expect not focused.overlaps(tab.bounding_box(css(".specimen")))
