@@ -12,7 +12,7 @@ A game of ten rounds. In the first six, a sunflower opens for six seconds, and y
 - **Challenge a friend** copies your score and a link that deals the same ten rounds, or shows them if the browser won't copy. It says "on a wild field" and "with no timer" if the game was played that way. **Play a new field** deals any field but the one just played.
 - The **Greenhouse** grows a head at any angle from 20° to just under 180°, for you to count, rotate and mirror. It shows its ring's size, as in "11.3 units", and can grow the game's own flowers, [as set out below](#from-the-field). Whatever Tab or Shift+Tab reaches there is in sight.
 
-It's HTML and SVG, written in Stet, whose pages are experimental. It has only been tried in Chromium. With a very large browser font, a phone may scroll sideways, and the owner has settled that this stays.
+It's HTML and SVG, written in Stet, whose pages are experimental. It has only been tried in Chromium. With a very large browser font, a phone may scroll sideways, and the owner has settled that this stays. In a window 320 pixels wide with a desktop's scroll bar, round 10's header is 5 pixels too wide. If that window is short too, the sideways bar trims the tips of an enlarged flower's petals, though its seeds are all in view.
 
     stet run --watch       # serves it at http://127.0.0.1:8080
     stet test --scripts    # runs the tests, some of which need Chromium
