@@ -1,9 +1,9 @@
 import test_tabs { BrowserTab, css, open_blank_tab, open_tab, wait }
 import ./picture { expect_arms, expect_ring, expect_seeds }
-import ./rules/deal { Field }
+import ./player { count_all_flowers, count_flower, pick_flowers, play_perfectly, start_game }
+import ./rules/dealt { lineup_in, wild_7 }
 import ./rules/head { Head }
 import ./rules/puzzles
-import ./player { count_all_flowers, count_flower, pick_flowers, play_perfectly, start_game }
 
 with test_tabs
 
@@ -58,8 +58,8 @@ test "a wild game's longer header fits any phone, even at its longest" {
   set_time_limit(120s)
   tab = open_tab("/?wild=7")
   tab.click("Play")
-  play_perfectly(tab, Field.wild(7), 1, 9)
-  :spotting(last) = deal.puzzle(Field.wild(7), 10) else panic("it's a spotting round")
+  play_perfectly(tab, wild_7, 1, 9)
+  last = lineup_in(wild_7, 10)
   tab.click(css(".suspect:nth-child({last.answer + 1}) .pick"))
   expect tab.texts(css(".round, .score")) == ["Wild · Round 10 of 10", "1000 points"]
   for width in [320, 360, 390, 420] {

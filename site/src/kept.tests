@@ -1,7 +1,7 @@
 import test_tabs { BrowserTab, becomes_true, css, open_tab, wait }
 import ./picture { expect_arms }
 import ./player { count_all_flowers, count_flower, estimate, glimpse, pick_flowers, start_game }
-import ./rules/deal { Field }
+import ./rules/dealt { field_7, flower_in }
 
 with test_tabs
 
@@ -72,7 +72,7 @@ test "a timed look that was under way is over, and still counts as a look" {
 }
 
 test "a count comes back at its result, fully colored in, even if the coloring had just begun" {
-  :counting(marked) = deal.puzzle(Field.classic(7), 1) else panic("it's a counting round")
+  marked = flower_in(field_7, 1)
   tab = start_game()
   glimpse(tab)
   tab.click(look_again)

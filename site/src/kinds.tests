@@ -3,10 +3,9 @@ import test_tabs { BrowserTab, css, open_tab }
 import ./picture { expect_seeds }
 import ./player { count_all_flowers, count_flower, pick_flowers, play_blindly, play_perfectly }
 import ./rules/deal { Field }
+import ./rules/dealt { field_7, flower_in, lineup_in, wild_7 }
 
 with test_tabs
-
-const wild_7 = Field.wild(7)
 
 fn challenge(tab: BrowserTab) -> Text {
   tab.click("Challenge a friend")
@@ -23,7 +22,7 @@ fn link_lines(tab: BrowserTab) -> List<Text> {
 
 // Opens the round's flower, which has to be this field's.
 fn expect_flower(tab: BrowserTab, field: Field, round: Int) {
-  :counting(marked) = deal.puzzle(field, round) else panic("it's a counting round")
+  marked = flower_in(field, round)
   kind = if field.kind == :wild { "Wild · " } else { "" }
   expect tab.texts(css(".round")) == ["{kind}Round {round} of 10"]
   tab.click("Open the flower")
@@ -57,7 +56,7 @@ test "each kind has its own best score, and the one from before wild fields is c
 
 test "an untimed wild game sets no best, and is shared as it was played, whatever the switches say" {
   set_time_limit(120s)
-  :spotting(last) = deal.puzzle(wild_7, 10) else panic("it's a spotting round")
+  last = lineup_in(wild_7, 10)
   tab = open_tab("/?wild=7")
   tab.click("No timer")
   tab.click("Play")
@@ -103,8 +102,8 @@ test "a game that was kept before there were wild fields carries on as classic" 
 test "a game that's carried on keeps its kind to its garden, whatever the link and the switch said" {
   set_time_limit(120s)
   (link, other_link, field, saved) = each(
-    ("/?wild=7", "/?field=7", Field.wild(7), "none 1000"),
-    ("/?field=7", "/?wild=7", Field.classic(7), "1000 none"),
+    ("/?wild=7", "/?field=7", wild_7, "none 1000"),
+    ("/?field=7", "/?wild=7", field_7, "1000 none"),
   )
   tab = open_tab(link)
   tab.click("Play")
@@ -121,10 +120,10 @@ test "a valid wild link wins over a classic one, and an invalid one is ignored" 
     ("field=7&wild=9", Field.wild(9), "wild field 9"),
     ("wild=99999&field=7", Field.wild(99_999), "wild field 99999"),
     ("field=x&wild=1", Field.wild(1), "wild field 1"),
-    ("field=7&wild=0", Field.classic(7), "field 7"),
-    ("field=7&wild=100000", Field.classic(7), "field 7"),
-    ("field=7&wild=x", Field.classic(7), "field 7"),
-    ("field=7&wild=", Field.classic(7), "field 7"),
+    ("field=7&wild=0", field_7, "field 7"),
+    ("field=7&wild=100000", field_7, "field 7"),
+    ("field=7&wild=x", field_7, "field 7"),
+    ("field=7&wild=", field_7, "field 7"),
   )
   tab = open_tab("/?{query}")
   expect link_lines(tab) == ["This link deals the flowers of {name}."]

@@ -1,4 +1,5 @@
 import crc
+import ./dealt { lineup_in }
 import ./head { Side }
 import ./ruler { check_by_ruler, squeezed_seeds }
 import ./spirals { Counts }
@@ -82,8 +83,7 @@ test "any field's flowers, as they're tumbled, agree with a ruler" (field: Field
 
 test "the last lineup's decoys are less squeezed than the first's" {
   field = Field { kind: each(:classic, :wild), number: each(1..=5) }
-  (:spotting(first), :spotting(last)) =
-    (puzzle(field, 7), puzzle(field, 10)) else panic("they're lineups")
+  (first, last) = (lineup_in(field, 7), lineup_in(field, 10))
   expect first.heads.filter_map(head => packing.tightest_squeeze(head)).all(it => it < 1100)
   expect last.heads.filter_map(head => packing.tightest_squeeze(head)).all(it => it >= 1330)
 }
@@ -139,17 +139,13 @@ test "fields from the first to the last deal what they always have" {
     == sum
 }
 
-fn golden_place(field: Field, round: Round) -> Size {
-  :spotting(dealt) = puzzle(field, round) else panic("it's a spotting round")
-  dealt.answer
-}
-
 test "a classic field's lineups don't give away those of the wild field with its number" {
   set_time_limit(5m)
   round = each(7..=10)
   var alike = 0
   for number in 1..=1000 {
-    if golden_place(Field.classic(number), round) == golden_place(Field.wild(number), round) {
+    if lineup_in(Field.classic(number), round).answer
+        == lineup_in(Field.wild(number), round).answer {
       alike += 1
     }
   }

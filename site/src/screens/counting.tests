@@ -1,9 +1,10 @@
 import test_tabs { css, open_tab, wait }
 import ../picture { expect_arms, expect_ring, expect_seeds, expect_sketch }
+import ../player { estimate, glimpse, runs_clockwise, start_game }
 import ../rules/deal { Field }
+import ../rules/dealt { flower_in }
 import ../rules/head { Side }
 import ../rules/ruler { check_by_ruler }
-import ../player { estimate, glimpse, runs_clockwise, start_game }
 
 with test_tabs
 
@@ -101,7 +102,7 @@ test "the head and the ring that are glimpsed are the ones that are counted" {
   tab = open_tab("/?field={field}")
   tab.click("Play")
   for round in 1..=6 {
-    :counting(marked) = deal.puzzle(Field.classic(field), round) else panic("it's a counting round")
+    marked = flower_in(Field.classic(field), round)
     expect_ring(tab, marked.head, marked.ring)
     tab.click("Open the flower")
     wait(1s)

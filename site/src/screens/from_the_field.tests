@@ -2,6 +2,7 @@ import test_tabs { BrowserTab, css, open_blank_tab, open_tab, role, wait }
 import ../picture { expect_arms, expect_ring, expect_seeds, outlined_seeds }
 import ../player { count_all_flowers, count_flower, play_perfectly, shapes_in, start_game }
 import ../rules/deal { Field }
+import ../rules/dealt { field_7, flower_in, wild_7 }
 import ../rules/head { Head, Side }
 import ../rules/ruler
 
@@ -98,7 +99,7 @@ test "a flower comes as the game showed it, and choosing it again puts it back" 
 test "the flowers are offered after Carry on, and changing one leaves the game as it was" {
   set_time_limit(120s)
   tab = start_game()
-  play_perfectly(tab, Field.classic(7), 1, 3)
+  play_perfectly(tab, field_7, 1, 3)
   count_flower(tab, 19, 31)
   (in_the_game, kept) = (drawn_seeds(tab), tab.stored(:unsent, "kept-game"))
   expect kept is not none
@@ -126,7 +127,7 @@ test "a wild round 6 brings the head that was asked, even while the regrown one 
   set_time_limit(120s)
   tab = open_tab("/?wild=7")
   tab.click("Play")
-  play_perfectly(tab, Field.wild(7), 1, 5)
+  play_perfectly(tab, wild_7, 1, 5)
   count_flower(tab, 13, 60)
   tab.click("At the golden angle")
   tab.click("Greenhouse")
@@ -205,12 +206,12 @@ test "on a phone, each of a garden's twenty flowers can be chosen by keyboard" {
   set_time_limit(120s)
   tab = open_blank_tab()
   tab.resize(390, 800)
-  study_after(tab, Field.classic(7))
+  study_after(tab, field_7)
   for _ in 1..=3 {
     if not tab.is_focused(menu) { tab.press("tab") }
   }
 
-  for at, head in heads_of(Field.classic(7)) {
+  for at, head in heads_of(field_7) {
     expect tab.is_focused(menu)
     tab.press("enter")
     for _ in 0..at { tab.press("down") }
@@ -225,7 +226,7 @@ test "the open menu shows all twenty inside the window, and clear of the flower 
   set_time_limit(120s)
   tab = open_blank_tab()
   tab.add_touch_screen()
-  study_after(tab, Field.classic(7))
+  study_after(tab, field_7)
   for (width, height, has_room) in [
     (320, 560, false), (360, 640, true), (390, 660, true), (844, 340, true), (1280, 800, true),
   ] {
@@ -258,7 +259,8 @@ test "every flower is drawn as it was dealt, with its ring and arms or its squee
     choose(tab, all_twenty[at])
     expect_seeds(tab, ".flower", head)
     expect_sliders(tab, head)
-    if at < 6 and deal.puzzle(field, at + 1) is :counting(marked) {
+    if at < 6 {
+      marked = flower_in(field, at + 1)
       expect_ring(tab, head, marked.ring)
       for side in Side.all { expect_arms(tab, marked, side, marked.answer.toward(side)) }
       expect counts(tab) == "{marked.answer.left} & {marked.answer.right}"
@@ -271,7 +273,7 @@ test "every flower is drawn as it was dealt, with its ring and arms or its squee
 test "a new game replaces the flowers with its own, and leaves the greenhouse's as it was" {
   set_time_limit(120s)
   tab = open_blank_tab()
-  study_after(tab, Field.classic(7))
+  study_after(tab, field_7)
   choose(tab, "Round 1")
   from_field_7 = drawn_seeds(tab)
   tab.click("Field")

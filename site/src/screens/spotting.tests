@@ -1,9 +1,9 @@
 import random
 import test_tabs { BrowserTab, css, open_blank_tab, wait }
 import ../picture { expect_seeds, outlined_seeds }
-import ../rules/deal { Field }
-import ../rules/ruler
 import ../player { count_all_flowers, count_flower, play_perfectly, shapes_in, start_game }
+import ../rules/dealt { field_7, lineup_in }
+import ../rules/ruler
 
 with test_tabs
 
@@ -21,7 +21,7 @@ test "each lineup shows the heads that were dealt, and marks just their squeezed
   tab = start_game()
   count_all_flowers(tab)
   for round in 7..=10 {
-    :spotting(lineup) = deal.puzzle(Field.classic(7), round) else panic("it's a spotting round")
+    lineup = lineup_in(field_7, round)
     expect tab.count(css(".suspect")) == lineup.heads.size
     for at, head in lineup.heads { expect_seeds(tab, ".suspect:nth-child({at + 1})", head) }
     tab.click(css(".suspect:nth-child({lineup.answer + 1}) .pick"))
@@ -87,7 +87,7 @@ fn reach_last_count(tab: BrowserTab) {
 
 test "on a phone, a head is enlarged by touch or by keyboard, and put back without being picked" {
   set_time_limit(120s)
-  :spotting(lineup) = deal.puzzle(Field.classic(7), 7) else panic("it's a spotting round")
+  lineup = lineup_in(field_7, 7)
   (tab, is_by_touch) = (open_blank_tab(), each(true, false))
   tab.add_touch_screen()
   tab.resize(390, 800)
@@ -161,7 +161,7 @@ test "Enlarge makes a flower a fifth wider or more, in lineups of three and four
   set_time_limit(120s)
   (round, tab) = (each(7, 10), start_game())
   tab.set_frame_rate(4)
-  play_perfectly(tab, Field.classic(7), 1, round - 1)
+  play_perfectly(tab, field_7, 1, round - 1)
   if each(false, true) { tab.click("Flower B") }
   for (width, height) in [
     (800, 600), (683, 650), (768, 730), (640, 600), (667, 375), (390, 664), (1280, 800),
@@ -194,7 +194,7 @@ test "in any window, an enlarged flower fits, and outgrows the lineup's and a co
 
 test "an enlarged head gives nothing away before the pick, and shows its squeezed seeds after" {
   set_time_limit(120s)
-  :spotting(lineup) = deal.puzzle(Field.classic(7), 7) else panic("it's a spotting round")
+  lineup = lineup_in(field_7, 7)
   tab = start_game()
   count_all_flowers(tab)
   for at, letter in ["A", "B", "C"] {

@@ -1,8 +1,9 @@
 import test_tabs { BrowserTab, css, open_tab, wait }
 import ../picture { expect_arms, expect_numbers, expect_ring, expect_seeds }
-import ../rules/deal { Field }
-import ../rules/puzzles
 import ../player { coordinates, count_flower, estimate, glimpse, play_perfectly, start_game }
+import ../rules/deal { Field }
+import ../rules/dealt { field_7, flower_in, wild_7 }
+import ../rules/puzzles
 
 with test_tabs
 
@@ -79,7 +80,7 @@ test "skipping stops the count, and then either family can be studied" {
 }
 
 test "the arms are numbered where they cross the ring" {
-  :counting(marked) = deal.puzzle(Field.classic(7), 1) else panic("it's a counting round")
+  marked = flower_in(field_7, 1)
   tab = start_game()
   count_flower(tab, 21, 13)
   for (choice, arms) in [("Left arms", 21), ("Right arms", 13)] {
@@ -123,11 +124,6 @@ test "the lesson gives the angle and the series of the flower at hand" {
 
 const regrow = "At the golden angle"
 
-fn wild_flower(number: Int, round: Int) -> MarkedHead {
-  :counting(marked) = deal.puzzle(Field.wild(number), round) else panic("it's a counting round")
-  marked
-}
-
 fn at_near_miss(number: Int) -> BrowserTab {
   tab = open_tab("/?wild={number}")
   tab.click("Play")
@@ -165,14 +161,14 @@ test "a wild count's result gives its angle and no series, and nothing shows bef
     wait(10s)
     expect tab.texts(css(".lesson")) == ["This one grew at {angle}."]
     expect tab.is_visible(regrow) == (at == 5)
-    expect_on_show(tab, wild_flower(7, at + 1))
+    expect_on_show(tab, flower_in(wild_7, at + 1))
     tab.click("Next round")
   }
 }
 
 test "a classic round 6 can't be regrown" {
   tab = start_game()
-  play_perfectly(tab, Field.classic(7), 1, 5)
+  play_perfectly(tab, field_7, 1, 5)
   count_flower(tab, 55, 34)
   expect tab.is_visible("Next round") and not tab.is_visible(regrow)
 }
@@ -185,7 +181,7 @@ test "a near miss's lesson gives its error on either side of golden, mirrored or
 test "a near miss is regrown in place, without the guess or its points, and then comes back" {
   set_time_limit(120s)
   (number, turn, left, right) = each((7, 137_508, 34, 55), (11, 222_492, 55, 34))
-  (tab, asked) = (at_near_miss(number), wild_flower(number, 6))
+  (tab, asked) = (at_near_miss(number), flower_in(Field.wild(number), 6))
   golden = puzzles.mark(Head { ..asked.head, turn }, asked.ring) else panic("the ring is clear")
   count_flower(tab, asked.answer.left, asked.answer.right)
   before = tab.screen()
@@ -214,7 +210,7 @@ test "a near miss is regrown in place, without the guess or its points, and then
 
 test "a reload returns to the near miss that was asked" {
   set_time_limit(120s)
-  (tab, asked) = (at_near_miss(7), wild_flower(7, 6))
+  (tab, asked) = (at_near_miss(7), flower_in(wild_7, 6))
   count_flower(tab, 13, 60)
   tab.click(regrow)
   tab.reload()
@@ -230,7 +226,7 @@ test "a regrown head is left behind with its round" {
   count_flower(tab, 13, 60)
   tab.click(regrow)
   tab.click("Next round")
-  play_perfectly(tab, Field.wild(7), 7, 10)
+  play_perfectly(tab, wild_7, 7, 10)
   expect tab.texts(css(".bed small"))[5] == "13 & 60"
   tab.click("Play a new field")
   count_flower(tab, 2, 2)
