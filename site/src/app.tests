@@ -1,7 +1,9 @@
 import test_tabs { BrowserTab, css, open_blank_tab, open_tab, wait }
 import ./picture { expect_arms, expect_ring, expect_seeds }
-import ./player { count_all_flowers, count_flower, pick_flowers, play_perfectly, start_game }
-import ./rules/dealt { lineup_in, wild_7 }
+import ./player {
+  count_all_flowers, count_flower, look_again, pick_flowers, play_perfectly, start_game, start_in,
+}
+import ./rules/dealt { field_7, lineup_in, wild_7 }
 import ./rules/head { Head }
 import ./rules/puzzles
 
@@ -56,8 +58,7 @@ test "every screen fits the width of a small phone" {
 
 test "a wild game's longer header fits any phone, even at its longest" {
   set_time_limit(120s)
-  tab = open_tab("/?wild=7")
-  tab.click("Play")
+  tab = start_game(wild_7)
   play_perfectly(tab, wild_7, 1, 9)
   last = lineup_in(wild_7, 10)
   tab.click(css(".suspect:nth-child({last.answer + 1}) .pick"))
@@ -109,7 +110,7 @@ test "in a window of any shape, the head is in view for each look and while it's
     tab.resize(width, height)
     for (button, done) in [
       ("Open the flower", "I’ve seen enough"),
-      ("Look again (−10)", "I’ve seen enough"),
+      (look_again, "I’ve seen enough"),
       ("Count the arms", "Skip"),
     ] {
       tab.click(button)
@@ -126,10 +127,9 @@ test "in a window of any shape, the head is in view for each look and while it's
 test "on a small phone, Carry on fits, and returns to an open flower that's in view" {
   set_time_limit(120s)
   (width, height) = each((320, 330), (340, 560), (667, 331))
-  tab = open_tab("/?field=7")
+  tab = open_blank_tab()
   tab.resize(width, height)
-  tab.click("No timer")
-  tab.click("Play")
+  start_in(tab, field_7, is_timed: false)
   tab.click("Open the flower")
   tab.reload()
   expect not tab.overflows_horizontally(css("html"))

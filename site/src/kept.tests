@@ -1,11 +1,13 @@
 import test_tabs { BrowserTab, becomes_true, css, open_tab, wait }
 import ./picture { expect_arms }
-import ./player { count_all_flowers, count_flower, estimate, glimpse, pick_flowers, start_game }
+import ./player {
+  count_all_flowers, count_each, count_flower, estimate, glimpse, look_again, pick_flowers,
+  start_game, start_in,
+}
+import ./rules/deal { Field }
 import ./rules/dealt { field_7, flower_in }
 
 with test_tabs
-
-const look_again = "Look again (−10)"
 
 // The round and the points that are shown beside Carry on, if it's offered.
 fn offer(tab: BrowserTab) -> Text? {
@@ -23,13 +25,6 @@ fn game_at_round_3() -> BrowserTab {
   tab = start_game()
   count_each(tab, [(20, 13), (19, 11)])
   tab
-}
-
-fn count_each(tab: BrowserTab, guesses: [(Int, Int)]) {
-  for (left, right) in guesses {
-    count_flower(tab, left, right)
-    tab.click("Next round")
-  }
 }
 
 test "Carry on is the main button once there's a game, and Play then says what it replaces" {
@@ -99,9 +94,7 @@ test "a wrong pick can't be taken back" {
 }
 
 test "a game with no timer carries on with none, sets no best score, and is shared as untimed" {
-  tab = open_tab("/?field=7")
-  tab.click("No timer")
-  tab.click("Play")
+  tab = start_game(is_timed: false)
   tab.click("Open the flower")
   tab.reload()
   expect not tab.is_checked("No timer")
@@ -144,8 +137,7 @@ test "a link to another field replaces nothing until Play is pressed" {
   tab.click("Carry on")
   count_flower(tab, 10, 10)
   expect tab.texts(css(".round, .count")) == ["Round 3 of 10", "34", "21"]
-  tab.visit("/?field=4242")
-  tab.click("Play")
+  start_in(tab, Field.classic(4242))
   tab.reload()
   expect offer(tab) == "Round 1 of 10 · 0 points"
   tab.click("Carry on")
@@ -169,8 +161,7 @@ test "a game is kept up to its last result, and not once its garden is reached" 
 }
 
 test "two tabs play their own games, and the one that moved last is kept" {
-  (first, second) = (game_at_round_3(), open_tab("/?field=4242"))
-  second.click("Play")
+  (first, second) = (game_at_round_3(), start_game(Field.classic(4242)))
   third = open_tab("/")
   expect offer(third) == "Round 1 of 10 · 0 points"
   count_flower(first, 34, 21)

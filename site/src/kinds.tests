@@ -1,7 +1,9 @@
 // Choosing, keeping and sharing a game's kind.
 import test_tabs { BrowserTab, css, open_tab }
 import ./picture { expect_seeds }
-import ./player { count_all_flowers, count_flower, pick_flowers, play_blindly, play_perfectly }
+import ./player {
+  count_all_flowers, count_flower, pick_flowers, play_blindly, play_perfectly, start_game, start_in,
+}
 import ./rules/deal { Field }
 import ./rules/dealt { field_7, flower_in, lineup_in, wild_7 }
 
@@ -42,8 +44,7 @@ test "each kind has its own best score, and the one from before wild fields is c
   copied = challenge(tab)
   expect copied.starts_with("I scored 1000 on a wild field in Spirals in the Sunflower.")
   expect copied.ends_with("/?wild=7")
-  tab.visit("/?field=7")
-  tab.click("Play")
+  start_in(tab, field_7)
   count_all_flowers(tab)
   pick_flowers(tab, ["A", "B", "B", "A"])
   for _ in 1..=2 {
@@ -57,9 +58,7 @@ test "each kind has its own best score, and the one from before wild fields is c
 test "an untimed wild game sets no best, and is shared as it was played, whatever the switches say" {
   set_time_limit(120s)
   last = lineup_in(wild_7, 10)
-  tab = open_tab("/?wild=7")
-  tab.click("No timer")
-  tab.click("Play")
+  tab = start_game(wild_7, is_timed: false)
   play_perfectly(tab, wild_7, 1, 9)
   tab.click(if last.answer == 0 { "Flower B" } else { "Flower A" })
   tab.click("See your garden")
@@ -74,8 +73,7 @@ test "an untimed wild game sets no best, and is shared as it was played, whateve
 }
 
 test "a wild game carries on as wild from a classic link" {
-  tab = open_tab("/?wild=7")
-  tab.click("Play")
+  tab = start_game(wild_7)
   play_perfectly(tab, wild_7, 1, 2)
   tab.visit("/?field=7")
   expect tab.texts(css("#standing")) == ["Wild · Round 3 of 10 · 200 points"]
@@ -105,8 +103,7 @@ test "a game that's carried on keeps its kind to its garden, whatever the link a
     ("/?wild=7", "/?field=7", wild_7, "none 1000"),
     ("/?field=7", "/?wild=7", field_7, "1000 none"),
   )
-  tab = open_tab(link)
-  tab.click("Play")
+  tab = start_game(field)
   tab.visit(other_link)
   tab.click("Carry on")
   always(() => not tab.is_visible(css("[role=switch]")), () => play_perfectly(tab, field, 1, 9))
@@ -166,8 +163,7 @@ test "a switch that's set back takes up the link again" {
 
 test "the garden's switch sets the next game's kind" {
   set_time_limit(120s)
-  tab = open_tab("/?wild=7")
-  tab.click("Play")
+  tab = start_game(wild_7)
   for (is_switched, header) in [(false, "Wild · "), (true, ""), (true, "Wild · ")] {
     play_blindly(tab)
     if is_switched { tab.click("Wild") }
@@ -178,9 +174,7 @@ test "the garden's switch sets the next game's kind" {
 
 test "games of both kinds in two tabs keep their own bests, and the one that moved last is kept" {
   set_time_limit(120s)
-  (wild, classic) = (open_tab("/?wild=7"), open_tab("/?field=7"))
-  wild.click("Play")
-  classic.click("Play")
+  (wild, classic) = (start_game(wild_7), start_game(field_7))
   play_perfectly(wild, wild_7, 1, 9)
   count_all_flowers(classic)
   expect open_tab("/").texts(css("#standing")) == ["Round 7 of 10 · 600 points"]

@@ -1,12 +1,31 @@
 // Steps that the page tests share.
-import test_tabs { BrowserTab, css, open_tab, wait }
+import test_tabs { BrowserTab, css, open_blank_tab, wait }
 import ./rules/deal { Field, Round }
+import ./rules/dealt { field_7 }
 
-// Starts field 7.
-pub fn start_game() -> BrowserTab {
-  tab = open_tab("/?field=7")
-  tab.click("Play")
+pub const look_again = "Look again (−10)"
+
+// Field 7's answers, by hand. Its golden heads are C, A, A and D.
+pub const field_7_counts: List<(Int, Int)> = [
+  (21, 13), (19, 11), (34, 21), (19, 31), (49, 30), (55, 34),
+]
+
+// Starts a game in a new tab.
+pub fn start_game(
+  field: Field = field_7,
+  is_timed: Bool = true,
+  browser: Str = "tab",
+) -> BrowserTab {
+  tab = open_blank_tab(browser: browser)
+  start_in(tab, field, is_timed: is_timed)
   tab
+}
+
+// Follows the field's link in a tab that the test has set up, and presses Play.
+pub fn start_in(tab: BrowserTab, field: Field, is_timed: Bool = true) {
+  tab.visit("/?{if field.kind == :wild { "wild" } else { "field" }}={field.number}")
+  if not is_timed { tab.click("No timer") }
+  tab.click("Play")
 }
 
 pub fn glimpse(tab: BrowserTab) {
@@ -27,16 +46,28 @@ pub fn count_flower(tab: BrowserTab, left: Int, right: Int) {
   tab.click("Skip")
 }
 
-// Gives the right answer for each of field 7's flowers.
-pub fn count_all_flowers(tab: BrowserTab) {
-  for (left, right) in [(21, 13), (19, 11), (34, 21), (19, 31), (49, 30), (55, 34)] {
+// Plays a round for each guess, and moves on from it. Returns the counts that their results showed.
+pub fn count_each(tab: BrowserTab, guesses: [(Int, Int)]) -> ignorable List<Text> {
+  var shown = List<Text>()
+  for (left, right) in guesses {
     count_flower(tab, left, right)
-    expect tab.texts(css(".count")) == ["{left}", "{right}"]
+    shown.push(tab.texts(css(".count")).join(" & "))
     tab.click("Next round")
   }
+
+  shown
 }
 
-// The golden heads of field 7 are C, A, A and D.
+// Gives the right answer for each of field 7's flowers.
+pub fn count_all_flowers(tab: BrowserTab) {
+  expect count_each(tab, field_7_counts)
+    == field_7_counts.map(((left, right)) => "{left} & {right}")
+}
+
+// Gives a guess that wins nothing in each of so many rounds.
+pub fn count_blindly(tab: BrowserTab, rounds: Size) { count_each(tab, List.filled(rounds, (2, 2))) }
+
+// Picks from round 7 on, and moves on from each pick.
 pub fn pick_flowers(tab: BrowserTab, letters: [Str]) {
   for at, letter in letters {
     tab.click("Flower {letter}")
@@ -58,11 +89,7 @@ pub fn play_perfectly(tab: BrowserTab, field: Field, first: Round, last: Round) 
 
 // Plays any field to its end, with the same answers every time.
 pub fn play_blindly(tab: BrowserTab) {
-  for _ in 1..=6 {
-    count_flower(tab, 2, 2)
-    tab.click("Next round")
-  }
-
+  count_blindly(tab, 6)
   pick_flowers(tab, ["A", "A", "A", "A"])
 }
 

@@ -2,7 +2,8 @@
 import json
 import random
 import test_tabs { BrowserTab, css, open_tab, wait }
-import ./player { estimate }
+import ./player { estimate, look_again, start_in }
+import ./rules/dealt { field_7 }
 import ./rules/keeping { KeptGame }
 
 with test_tabs
@@ -39,8 +40,8 @@ fn Table.share(self, from: Seat, deaf: Seat) {
 // Returns true if the page asked for a look.
 fn make_move(page: BrowserTab, seat: Seat, wants_second_look: Bool) -> Bool {
   if page.is_visible("Count the arms") {
-    if wants_second_look and page.is_enabled("Look again (−10)") {
-      page.click("Look again (−10)")
+    if wants_second_look and page.is_enabled(look_again) {
+      page.click(look_again)
       return true
     }
 
@@ -84,8 +85,7 @@ test "while a game is the kept one, no page takes back its answers or gives it m
   (is_timed, seed) = (each(true, false), each(1..=12))
   var chance = random.new(seed)
   var table = Table { pages: ["a", "b", "c"].map(name => open_tab("/?field=7", browser: name)) }
-  if not is_timed { table.pages[0].click("No timer") }
-  table.pages[0].click("Play")
+  start_in(table.pages[0], field_7, is_timed: is_timed)
   table.share(0, 0)
   for page in table.pages[1..] { page.click("Carry on") }
   for at in 0..20 {

@@ -1,6 +1,7 @@
 // The moment when a flower's coloring ends, and its result takes Skip's place.
 import test_tabs { BoundingBox, BrowserTab, becomes_true, css, open_blank_tab, open_tab, wait }
-import ../player { estimate, glimpse }
+import ../player { estimate, glimpse, start_in }
+import ../rules/dealt { field_7 }
 
 with test_tabs
 
@@ -10,8 +11,7 @@ fn nearly_colored(width: Int, height: Int) -> BrowserTab {
   tab.add_touch_screen()
   tab.resize(width, height)
   tab.set_frame_rate(4)
-  tab.visit("/?field=7")
-  tab.click("Play")
+  start_in(tab, field_7)
   glimpse(tab)
   estimate(tab, 21, 13)
   expect becomes_true(10s, () => tab.texts(css(".count")) == ["21", "13"])

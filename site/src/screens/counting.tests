@@ -1,6 +1,6 @@
-import test_tabs { css, open_tab, wait }
+import test_tabs { css, wait }
 import ../picture { expect_arms, expect_ring, expect_seeds, expect_sketch }
-import ../player { estimate, glimpse, runs_clockwise, start_game }
+import ../player { estimate, glimpse, look_again, runs_clockwise, start_game }
 import ../rules/deal { Field }
 import ../rules/dealt { flower_in }
 import ../rules/head { Side }
@@ -39,9 +39,7 @@ test "no arm or count shows until the estimate is in, even after a round has bee
 }
 
 test "with no timer, the flower waits to be closed" {
-  tab = open_tab("/")
-  tab.click("No timer")
-  tab.click("Play")
+  tab = start_game(is_timed: false)
   tab.click("Open the flower")
   wait(5m)
   tab.click("I’ve seen enough")
@@ -98,11 +96,10 @@ test "only the first two flowers have a sample of each arm traced" {
 }
 
 test "the head and the ring that are glimpsed are the ones that are counted" {
-  field = each(7, 4821)
-  tab = open_tab("/?field={field}")
-  tab.click("Play")
+  field = Field.classic(each(7, 4821))
+  tab = start_game(field)
   for round in 1..=6 {
-    marked = flower_in(Field.classic(field), round)
+    marked = flower_in(field, round)
     expect_ring(tab, marked.head, marked.ring)
     tab.click("Open the flower")
     wait(1s)
@@ -162,11 +159,11 @@ test "a second look is a full one, keeps the guess, and is the last" {
   tab = start_game()
   glimpse(tab)
   tab.type("Arms curving left", "17")
-  tab.click("Look again (−10)")
+  tab.click(look_again)
   wait(5900ms)
   expect tab.is_visible("Look!")
   wait(200ms)
-  expect tab.texts(css(".guess")) == ["17", "10"] and tab.is_disabled("Look again (−10)")
+  expect tab.texts(css(".guess")) == ["17", "10"] and tab.is_disabled(look_again)
 }
 
 test "the arms color in one by one, and the tally keeps up" {

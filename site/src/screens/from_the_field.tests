@@ -1,6 +1,8 @@
 import test_tabs { BrowserTab, css, open_blank_tab, open_tab, role, wait }
 import ../picture { expect_arms, expect_ring, expect_seeds, outlined_seeds }
-import ../player { count_all_flowers, count_flower, play_perfectly, shapes_in, start_game }
+import ../player {
+  count_all_flowers, count_flower, play_perfectly, shapes_in, start_game, start_in,
+}
 import ../rules/deal { Field }
 import ../rules/dealt { field_7, flower_in, wild_7 }
 import ../rules/head { Head, Side }
@@ -125,8 +127,7 @@ test "the flowers are offered after Carry on, and changing one leaves the game a
 
 test "a wild round 6 brings the head that was asked, even while the regrown one is on show" {
   set_time_limit(120s)
-  tab = open_tab("/?wild=7")
-  tab.click("Play")
+  tab = start_game(wild_7)
   play_perfectly(tab, wild_7, 1, 5)
   count_flower(tab, 13, 60)
   tab.click("At the golden angle")
@@ -174,8 +175,7 @@ const all_twenty: List<Text> = [
 
 // Plays a whole game, and goes from its garden to the greenhouse.
 fn study_after(tab: BrowserTab, field: Field) {
-  tab.visit("/?{if field.kind == :wild { "wild" } else { "field" }}={field.number}")
-  tab.click("Play")
+  start_in(tab, field)
   play_perfectly(tab, field, 1, 10)
   tab.click("Greenhouse")
 }

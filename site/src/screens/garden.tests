@@ -1,5 +1,7 @@
-import test_tabs { BrowserTab, css, open_tab, wait }
-import ../player { count_all_flowers, pick_flowers, play_blindly, start_game }
+import test_tabs { BrowserTab, css, open_blank_tab, open_tab, wait }
+import ../player { count_all_flowers, pick_flowers, play_blindly, start_game, start_in }
+import ../rules/deal { Field }
+import ../rules/dealt { field_7 }
 import ../sharing { Sharing }
 
 with test_tabs
@@ -25,9 +27,7 @@ test "the garden shows each round, and shares a link to the same field" {
 
 test "a challenge says if its game had no timer, however the garden's switch is set" {
   (is_timed, boast) = each((true, "I scored 900"), (false, "I scored 900 with no timer"))
-  tab = open_tab("/?field=7")
-  if not is_timed { tab.click("No timer") }
-  tab.click("Play")
+  tab = start_game(is_timed: is_timed)
   count_all_flowers(tab)
   pick_flowers(tab, ["C", "A", "A", "B"])
   for _ in 1..=2 {
@@ -70,8 +70,7 @@ fn shared_field(tab: BrowserTab) -> Int {
 }
 
 test "each new game is a new field" {
-  tab = open_tab("/?field=1")
-  tab.click("Play")
+  tab = start_game(Field.classic(1))
   var fields = Set<Int>()
   for _ in 1..=3 {
     play_blindly(tab)
@@ -91,13 +90,11 @@ test "visitors without a link get different fields" {
 }
 
 test "a friend who follows the link gets the same rounds, in a field that was drawn at random" {
-  tab = open_tab("/?field=7")
-  tab.click("Play")
+  tab = start_game()
   play_blindly(tab)
   tab.click("Play a new field")
   play_blindly(tab)
-  friend = open_tab("/?field={shared_field(tab)}", browser: "friend")
-  friend.click("Play")
+  friend = start_game(Field.classic(shared_field(tab)), browser: "friend")
   play_blindly(friend)
   expect friend.texts(css(".bed li")) == tab.texts(css(".bed li"))
   expect shared_field(friend) == shared_field(tab)
@@ -105,11 +102,9 @@ test "a friend who follows the link gets the same rounds, in a field that was dr
 
 test "only a better score in a timed game replaces the best" {
   (before, is_timed, after) = each((500, true, 900), (950, true, 950), (500, false, 500))
-  tab = open_tab("/?field=7")
+  tab = open_blank_tab()
   tab.store(:local, "best-score", "{before}")
-  tab.reload()
-  if not is_timed { tab.click("No timer") }
-  tab.click("Play")
+  start_in(tab, field_7, is_timed: is_timed)
   count_all_flowers(tab)
   pick_flowers(tab, ["C", "A", "A", "A"])
   expect tab.texts(css(".points"))
@@ -131,10 +126,8 @@ test "what's saved is always the best timed game that has had all ten answers" {
   set_time_limit(120s)
   (before, is_timed) = (each(0, 850, 1000), each(true, false))
   (picks, score) = each((["C", "A", "A", "A"], 900), (["A", "B", "A", "D"], 800))
-  tab = open_tab("/?field=7")
+  tab = start_game(is_timed: is_timed)
   tab.store(:local, "best-score", "{before}")
-  if not is_timed { tab.click("No timer") }
-  tab.click("Play")
   always(
     () => {
       is_over = tab.count(css(".done")) == 10 or tab.is_visible(css(".garden"))
@@ -149,9 +142,7 @@ test "what's saved is always the best timed game that has had all ten answers" {
 }
 
 test "the timer can't be switched during a game, and switching it afterward sets no best score" {
-  tab = open_tab("/?field=7")
-  tab.click("No timer")
-  tab.click("Play")
+  tab = start_game(is_timed: false)
   always(() => not tab.is_visible("No timer"), () => count_all_flowers(tab))
   expect not tab.is_visible("No timer")
   pick_flowers(tab, ["C", "A", "A", "D"])
@@ -172,10 +163,9 @@ test "of two games that are played at once, the better one is kept" {
 }
 
 test "a best score that can't be read, or that no game could give, is replaced" {
-  tab = open_tab("/?field=7")
+  tab = open_blank_tab()
   tab.store(:local, "best-score", each("daisy", "-1", "1001", "99999"))
-  tab.reload()
-  tab.click("Play")
+  start_in(tab, field_7)
   count_all_flowers(tab)
   pick_flowers(tab, ["C", "A", "A", "A"])
   expect tab.stored(:local, "best-score") == "900"

@@ -1,7 +1,10 @@
 import random
 import test_tabs { BrowserTab, css, open_blank_tab, wait }
 import ../picture { expect_seeds, outlined_seeds }
-import ../player { count_all_flowers, count_flower, play_perfectly, shapes_in, start_game }
+import ../player {
+  count_all_flowers, count_blindly, count_each, count_flower, play_perfectly, shapes_in, start_game,
+  start_in,
+}
 import ../rules/dealt { field_7, lineup_in }
 import ../rules/ruler
 
@@ -67,22 +70,17 @@ test "a double click on Next round doesn't pick the flower that appears under it
   set_time_limit(120s)
   tab = start_game()
   tab.resize(1280, 720)
-  for round in 1..=6 {
-    count_flower(tab, 10, 10)
-    if round < 6 { tab.click("Next round") } else { tab.double_click("Next round") }
-  }
-
+  count_each(tab, List.filled(5, (10, 10)))
+  count_flower(tab, 10, 10)
+  tab.double_click("Next round")
   expect tab.is_visible("Which one grew at the golden angle?")
 }
 
 // Plays field 7 as far as round 6's result.
 fn reach_last_count(tab: BrowserTab) {
-  tab.visit("/?field=7")
-  tab.click("Play")
-  for round in 1..=6 {
-    count_flower(tab, 2, 2)
-    if round < 6 { tab.click("Next round") }
-  }
+  start_in(tab, field_7)
+  count_blindly(tab, 5)
+  count_flower(tab, 2, 2)
 }
 
 test "on a phone, a head is enlarged by touch or by keyboard, and put back without being picked" {

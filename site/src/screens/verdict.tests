@@ -1,6 +1,8 @@
-import test_tabs { BrowserTab, css, open_tab, wait }
+import test_tabs { BrowserTab, css, wait }
 import ../picture { expect_arms, expect_numbers, expect_ring, expect_seeds }
-import ../player { coordinates, count_flower, estimate, glimpse, play_perfectly, start_game }
+import ../player {
+  coordinates, count_flower, estimate, glimpse, look_again, play_perfectly, start_game,
+}
 import ../rules/deal { Field }
 import ../rules/dealt { field_7, flower_in, wild_7 }
 import ../rules/puzzles
@@ -26,7 +28,7 @@ test "each estimate is scored, and gets a fitting word" {
 test "the cost of a second look is explained" {
   tab = start_game()
   glimpse(tab)
-  tab.click("Look again (−10)")
+  tab.click(look_again)
   wait(7s)
   estimate(tab, 21, 13)
   wait(10s)
@@ -36,7 +38,7 @@ test "the cost of a second look is explained" {
 test "a second look that took the only two points isn't said to have taken ten" {
   tab = start_game()
   glimpse(tab)
-  tab.click("Look again (−10)")
+  tab.click(look_again)
   wait(7s)
   estimate(tab, 11, 40)
   wait(10s)
@@ -56,7 +58,7 @@ test "the figures of any verdict add up" (left: Guess, right: Guess, looks_twice
   tab = start_game()
   glimpse(tab)
   if looks_twice {
-    tab.click("Look again (−10)")
+    tab.click(look_again)
     wait(7s)
   }
 
@@ -125,8 +127,7 @@ test "the lesson gives the angle and the series of the flower at hand" {
 const regrow = "At the golden angle"
 
 fn at_near_miss(number: Int) -> BrowserTab {
-  tab = open_tab("/?wild={number}")
-  tab.click("Play")
+  tab = start_game(Field.wild(number))
   play_perfectly(tab, Field.wild(number), 1, 5)
   tab
 }
@@ -140,8 +141,7 @@ fn expect_on_show(tab: BrowserTab, marked: MarkedHead) {
 
 test "a wild count's result gives its angle and no series, and nothing shows before its time" {
   set_time_limit(120s)
-  tab = open_tab("/?wild=7")
-  tab.click("Play")
+  tab = start_game(wild_7)
   for at, angle in [
     "78.634°",
     "158.107°",
