@@ -1,5 +1,18 @@
 @import "stet/look";
 
+/* The layout changes at these breaks, and windows.tests has sizes on both sides of the scene's.
+   The pixels are for a browser's usual font.
+
+   Width   22rem     352 px  Narrower, From the field's menu has less padding.
+           22.4rem   358 px  Narrower, a wild game's header has no pips.
+           26rem     416 px  Narrower, a wild game's pips are smaller.
+           34rem     544 px  Wider, a short window's scene has its flower beside its controls.
+           40rem     640 px  Narrower, the garden has two rows.
+           50rem     800 px  Narrower, a scene has one column, and a lineup has two.
+           62rem     992 px  Narrower, the round and the score have a line of their own.
+   Height  34rem     544 px  Lower, a window is short. Higher, a phone's greenhouse scrolls under its
+                             flower, and an enlarged flower has a margin. */
+
 @palette { color: #fbbf24; gray: warm }
 
 /* The page is a field at dusk, so it's dark whatever the device prefers. */

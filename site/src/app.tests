@@ -1,4 +1,4 @@
-import test_tabs { BrowserTab, css, open_blank_tab, open_tab, wait }
+import test_tabs { css, open_blank_tab, open_tab, wait }
 import ./picture { expect_arms, expect_ring, expect_seeds }
 import ./player {
   count_all_flowers, count_flower, look_again, pick_flowers, play_perfectly, start_game, start_in,
@@ -6,6 +6,7 @@ import ./player {
 import ./rules/dealt { field_7, lineup_in, wild_7 }
 import ./rules/head { Head }
 import ./rules/puzzles
+import ./windows { is_head_in_view, scene_heights, scene_widths }
 
 with test_tabs
 
@@ -82,31 +83,23 @@ test "on a phone, a new round starts with its whole flower in view" {
   expect tab.bounding_box(css(".flower")).y >= 0.0
 }
 
-// Whether all of the seeds are inside a window of this height.
-fn is_head_in_view(tab: BrowserTab, height: Int) -> Bool {
-  disk = tab.bounding_box(css(".disk"))
-  disk.y >= 0.0 and disk.y + disk.height <= F64(height)
-}
-
 test "on a phone that's held sideways, the head is in view to be glimpsed and sketched" {
   set_time_limit(120s)
   (width, height) = each((667, 331), (844, 340))
   tab = start_game()
   tab.resize(width, height)
   tab.click("Open the flower")
-  expect is_head_in_view(tab, height)
+  expect is_head_in_view(tab, width, height)
   wait(7s)
   tab.click("Arms curving right: increase")
-  expect is_head_in_view(tab, height)
+  expect is_head_in_view(tab, width, height)
 }
 
-// The sizes lie on both sides of each break in the scene's layout. The shortest is a laptop's
-// window at 400% zoom.
 test "in a window of any shape, the head is in view for each look and while it's colored in" {
   set_time_limit(120s)
-  width = each(320, 540, 550, 800, 810, 1280)
+  width = each(scene_widths + [1280])
   tab = start_game()
-  for height in [180, 330, 430, 540, 550, 800] {
+  for height in (scene_heights + [430, 800]).sorted() {
     tab.resize(width, height)
     for (button, done) in [
       ("Open the flower", "I’ve seen enough"),
@@ -115,7 +108,7 @@ test "in a window of any shape, the head is in view for each look and while it's
     ] {
       tab.click(button)
       wait(600ms)
-      expect is_head_in_view(tab, height)
+      expect is_head_in_view(tab, width, height)
       tab.click(done)
     }
 
@@ -135,5 +128,5 @@ test "on a small phone, Carry on fits, and returns to an open flower that's in v
   expect not tab.overflows_horizontally(css("html"))
   tab.click("Carry on")
   wait(600ms)
-  expect is_head_in_view(tab, height)
+  expect is_head_in_view(tab, width, height)
 }

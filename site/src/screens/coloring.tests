@@ -2,6 +2,7 @@
 import test_tabs { BoundingBox, BrowserTab, becomes_true, css, open_blank_tab, open_tab, wait }
 import ../player { estimate, glimpse, start_in }
 import ../rules/dealt { field_7 }
+import ../windows { is_in_window, scene_heights, scene_widths }
 
 with test_tabs
 
@@ -35,7 +36,7 @@ test "on a phone, the head stays put as its coloring ends, and a late tap on Ski
   (width, height) = each((375, 553), (390, 664), (360, 640), (320, 480))
   tab = nearly_colored(width, height)
   (head, skip) = (tab.bounding_box(css(".disk")), tab.bounding_box("Skip"))
-  expect head.y >= 0.0 and head.y + head.height <= F64(height)
+  expect is_in_window(head, width, height)
   wait_past_end(tab, 200ms)
   expect tab.bounding_box(css(".disk")) == head
   tap_place(tab, skip)
@@ -74,18 +75,18 @@ fn expect_head_at(tab: BrowserTab, place: BoundingBox) {
   expect head.x == place.x and head.y.is_near(place.y, 0.5) and head.width == place.width
 }
 
-// The sizes lie on both sides of each break in the layout of the scene and the header.
+// The header has a break of its own, between the widths of 810 and 1000.
 test "in a window of any shape, the head stays where it is when its coloring ends or is skipped" {
   set_time_limit(120s)
-  width = each(320, 540, 550, 800, 810, 1000, 1280)
+  width = each(scene_widths + [1000, 1280])
   tab = open_tab("/")
   tab.set_frame_rate(4)
-  for at, height in [180, 330, 540, 550, 640, 800] {
+  for at, height in scene_heights + [640, 800] {
     tab.resize(width, height)
     color_in_near_miss(tab)
     wait(600ms)
     head = tab.bounding_box(css(".disk"))
-    expect head.y >= 0.0 and head.y + head.height <= F64(height)
+    expect is_in_window(head, width, height)
     if at == width / 10 % 6 { wait(10s) } else { tab.press("enter") }
     wait(1s)
     expect tab.is_focused("Next round")

@@ -2,6 +2,7 @@
 // them.
 import test_tabs { BoundingBox, BrowserTab, css, role, wait }
 import ../player { count_flower, start_game }
+import ../windows { is_in_window, scene_heights, scene_widths }
 
 with test_tabs
 
@@ -16,7 +17,7 @@ fn study_first_flower() -> BrowserTab {
 }
 
 // Presses the key until it reaches the control, and expects each one on the way to be in sight.
-fn walk_to(tab: BrowserTab, control: Str, key: Str, height: Int) {
+fn walk_to(tab: BrowserTab, control: Str, key: Str, width: Int, height: Int) {
   for _ in 0..40 {
     tab.press(key)
 
@@ -25,8 +26,8 @@ fn walk_to(tab: BrowserTab, control: Str, key: Str, height: Int) {
     focused = tab.bounding_box(css(":focus"))
     expect not focused.overlaps(tab.bounding_box(css(".specimen")))
 
-    // The page scrolls by whole pixels.
-    expect focused.y > -1.0 and focused.y + focused.height < F64(height + 1)
+    // The page scrolls by whole pixels, so it may stop a fraction of one short.
+    expect is_in_window(focused, width, height, slack: 0.99)
     if tab.is_focused(control) { return }
   }
 
@@ -38,23 +39,22 @@ test "on a phone, Shift+Tab stays in sight from Mirror back to the menu, which o
   (width, height) = each((390, 844), (390, 664), (360, 640))
   tab = study_first_flower()
   tab.resize(width, height)
-  walk_to(tab, "Mirror", "tab", height)
+  walk_to(tab, "Mirror", "tab", width, height)
   tab.press("enter")
-  walk_to(tab, menu, "shift+tab", height)
+  walk_to(tab, menu, "shift+tab", width, height)
   tab.press("enter")
   wait(1s)
   expect not tab.bounding_box(role(:menu)).overlaps(tab.bounding_box(css(".flower")))
 }
 
-// The sizes lie on both sides of each break in the scene's layout.
 test "in a window of any shape, whatever Tab or Shift+Tab reaches is in sight" {
   set_time_limit(120s)
-  width = each(320, 540, 550, 800, 810)
+  width = each(scene_widths)
   tab = study_first_flower()
-  for height in [180, 330, 540, 550, 700, 900] {
+  for height in scene_heights + [700, 900] {
     tab.resize(width, height)
-    walk_to(tab, "Next clear ring", "tab", height)
-    walk_to(tab, "Greenhouse", "shift+tab", height)
+    walk_to(tab, "Next clear ring", "tab", width, height)
+    walk_to(tab, "Greenhouse", "shift+tab", width, height)
   }
 }
 

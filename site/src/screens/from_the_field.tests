@@ -7,6 +7,7 @@ import ../rules/deal { Field }
 import ../rules/dealt { field_7, flower_in, wild_7 }
 import ../rules/head { Head, Side }
 import ../rules/ruler
+import ../windows { is_in_window }
 
 with test_tabs
 
@@ -235,8 +236,7 @@ test "the open menu shows all twenty inside the window, and clear of the flower 
     tab.tap(menu)
     wait(1s)
     (list, disk) = (tab.bounding_box(role(:menu)), tab.bounding_box(css(".disk")))
-    expect list.x >= 0.0 and list.x + list.width <= F64(width)
-    expect list.y >= 0.0 and list.y + list.height <= F64(height)
+    expect is_in_window(list, width, height)
     expect not tab.overflows_horizontally(role(:menu))
       and not tab.overflows_horizontally(css("html"))
     if has_room {

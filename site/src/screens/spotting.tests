@@ -7,6 +7,7 @@ import ../player {
 }
 import ../rules/dealt { field_7, lineup_in }
 import ../rules/ruler
+import ../windows { is_in_window }
 
 with test_tabs
 
@@ -131,8 +132,7 @@ test "in a window of any shape, an enlarged head is no smaller than a counting f
     wait(600ms)
     disk = tab.bounding_box(css("dialog .disk"))
     expect disk.width >= counting_width - 0.01
-    expect disk.x >= 0.0 and disk.x + disk.width <= F64(width)
-    expect disk.y >= 0.0 and disk.y + disk.height <= F64(height)
+    expect is_in_window(disk, width, height)
 
     // The second press may land on a head, and mustn't pick it.
     tab.double_click("Put it back")
@@ -148,8 +148,7 @@ fn expect_enlarged(tab: BrowserTab, width: Int, height: Int) -> F64 {
   wait(600ms)
   (flower, disk) = (tab.bounding_box(css("dialog .flower")), tab.bounding_box(css("dialog .disk")))
   expect disk.width >= 1.2 * in_lineup.width
-  expect flower.x >= 0.0 and flower.x + flower.width <= F64(width)
-  expect flower.y >= 0.0 and flower.y + flower.height <= F64(height)
+  expect is_in_window(flower, width, height)
   expect not tab.overflows_horizontally(css("dialog"))
   tab.press("escape")
   disk.width

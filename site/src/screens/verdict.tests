@@ -6,6 +6,7 @@ import ../player {
 import ../rules/deal { Field }
 import ../rules/dealt { field_7, flower_in, wild_7 }
 import ../rules/puzzles
+import ../windows { is_head_in_view }
 
 with test_tabs
 
@@ -241,7 +242,6 @@ test "in a small window, the head is in view when it's regrown" {
     tab.resize(width, height)
     tab.click(regrow)
     wait(600ms)
-    disk = tab.bounding_box(css(".disk"))
-    expect disk.y >= 0.0 and disk.y + disk.height <= F64(height)
+    expect is_head_in_view(tab, width, height)
   }
 }
