@@ -1,7 +1,6 @@
 // Measures a drawn flower against the head that it should show. Positions come from the ruler, so
 // this shares no geometry with the code that draws.
 import test_tabs { BrowserTab, css }
-import ./player { coordinates }
 import ./rules/head { Head, Side }
 import ./rules/puzzles { MarkedHead }
 import ./rules/ruler
@@ -24,6 +23,10 @@ fn attribute_of(tab: BrowserTab, selector: Str, name: Str) -> Text {
   tab.attribute(css(selector), name) else panic("{selector} has no {name}")
 }
 
+pub fn coordinates(path: Str) -> List<Int> {
+  path[1..].replace(",", " ").split(' ').list().filter_map(word => word.to_int())
+}
+
 // The corners of each shape in a path.
 fn shapes(tab: BrowserTab, selector: Str) -> List<List<Spot>> {
   attribute_of(tab, selector, "d")
@@ -31,6 +34,12 @@ fn shapes(tab: BrowserTab, selector: Str) -> List<List<Spot>> {
     .list()
     .filter(shape => not shape.is_empty())
     .map(shape => coordinates(shape).chunks(2).map(pair => (F64(pair[0]), F64(pair[1]))))
+}
+
+// The number of separate shapes in a drawn path.
+pub fn shapes_in(tab: BrowserTab, target: Str) -> Int {
+  path = tab.attribute(target, "d") else panic("it's a path")
+  path.bytes.count(byte => byte == 'M')
 }
 
 // The seeds whose outlines are in a path. No part of an outline is over 0.64 units from its seed.
@@ -110,4 +119,19 @@ pub fn expect_arms(tab: BrowserTab, marked: MarkedHead, side: Side, arms: Int) {
     expect seeds[0] <= last_inside and crossings.add(outside)
     expect ruler.is_clockwise(head, outside - gap, outside) == (side == :right)
   }
+}
+
+// Whether every step of a drawn path goes clockwise on the screen, where y runs down, or none if
+// they differ. The path has to run outward.
+pub fn runs_clockwise(tab: BrowserTab, target: Str) -> Bool? {
+  path = tab.attribute(target, "d") else panic("it's a path")
+  numbers = coordinates(path)
+  var turns = Set<Bool>()
+  for at in 0..numbers.size - 2 by 2 {
+    (x, y, next_x, next_y) = (numbers[at], numbers[at + 1], numbers[at + 2], numbers[at + 3])
+    expect next_x * next_x + next_y * next_y > x * x + y * y
+    _ = turns.add(x * next_y - y * next_x > 0)
+  }
+
+  if turns.size == 1 { turns.has(true) } else { none }
 }

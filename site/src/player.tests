@@ -92,28 +92,3 @@ pub fn play_blindly(tab: BrowserTab) {
   count_blindly(tab, 6)
   pick_flowers(tab, ["A", "A", "A", "A"])
 }
-
-// The number of separate shapes in a drawn path.
-pub fn shapes_in(tab: BrowserTab, target: Str) -> Int {
-  path = tab.attribute(target, "d") else panic("it's a path")
-  path.bytes.count(byte => byte == 'M')
-}
-
-pub fn coordinates(path: Str) -> List<Int> {
-  path[1..].replace(",", " ").split(' ').list().filter_map(word => word.to_int())
-}
-
-// Whether every step of a drawn path goes clockwise on the screen, where y runs down, or none if
-// they differ. The path has to run outward.
-pub fn runs_clockwise(tab: BrowserTab, target: Str) -> Bool? {
-  path = tab.attribute(target, "d") else panic("it's a path")
-  numbers = coordinates(path)
-  var turns = Set<Bool>()
-  for at in 0..numbers.size - 2 by 2 {
-    (x, y, next_x, next_y) = (numbers[at], numbers[at + 1], numbers[at + 2], numbers[at + 3])
-    expect next_x * next_x + next_y * next_y > x * x + y * y
-    _ = turns.add(x * next_y - y * next_x > 0)
-  }
-
-  if turns.size == 1 { turns.has(true) } else { none }
-}

@@ -1,6 +1,6 @@
 import test_tabs { css, wait }
-import ../picture { expect_arms, expect_ring, expect_seeds, expect_sketch }
-import ../player { estimate, glimpse, look_again, runs_clockwise, start_game }
+import ../picture { expect_arms, expect_ring, expect_seeds, expect_sketch, runs_clockwise }
+import ../player { estimate, glimpse, look_again, start_game }
 import ../rules/deal { Field }
 import ../rules/dealt { flower_in }
 import ../rules/head { Side }

@@ -1,8 +1,6 @@
 import test_tabs { BrowserTab, css, open_blank_tab, open_tab, role, wait }
-import ../picture { expect_arms, expect_ring, expect_seeds, outlined_seeds }
-import ../player {
-  count_all_flowers, count_flower, play_perfectly, shapes_in, start_game, start_in,
-}
+import ../picture { expect_arms, expect_ring, expect_seeds, outlined_seeds, shapes_in }
+import ../player { count_all_flowers, count_flower, play_perfectly, start_game, start_in }
 import ../rules/deal { Field }
 import ../rules/dealt { field_7, flower_in, wild_7 }
 import ../rules/head { Head, Side }

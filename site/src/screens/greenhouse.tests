@@ -1,9 +1,11 @@
 import test_tabs { BrowserTab, css, open_tab, wait }
-import ../picture { expect_arms, expect_ring, expect_seeds, outlined_seeds }
+import ../picture {
+  expect_arms, expect_ring, expect_seeds, outlined_seeds, runs_clockwise, shapes_in,
+}
+import ../player { start_game }
 import ../rules/head { Head }
 import ../rules/puzzles
 import ../rules/ruler
-import ../player { runs_clockwise, shapes_in, start_game }
 
 with test_tabs
 

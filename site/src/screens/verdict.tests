@@ -1,8 +1,6 @@
 import test_tabs { BrowserTab, css, wait }
-import ../picture { expect_arms, expect_numbers, expect_ring, expect_seeds }
-import ../player {
-  coordinates, count_flower, estimate, glimpse, look_again, play_perfectly, start_game,
-}
+import ../picture { coordinates, expect_arms, expect_numbers, expect_ring, expect_seeds }
+import ../player { count_flower, estimate, glimpse, look_again, play_perfectly, start_game }
 import ../rules/deal { Field }
 import ../rules/dealt { field_7, flower_in, wild_7 }
 import ../rules/puzzles
