@@ -1,33 +1,26 @@
 import random
 import test_tabs { BrowserTab, css, open_tab }
-import ./rules/deal { Field, Kind }
+import ./player { reload_and_carry_on }
+import ./rules/deal { Field, Kind, Round }
+import ./rules/keeping { Answer }
+import ./stored { game_text, store_game }
 
 with test_tabs
 
+fn answer_to(field: Field, round: Round, is_right: Bool) -> Answer {
+  match deal.puzzle(field, round) {
+    :counting(marked) if is_right => :counted(marked.answer.left, marked.answer.right, false)
+    :counting(_) => :counted(2, 2, false)
+    :spotting(lineup) => :picked(if is_right { lineup.answer } else { (lineup.answer + 1) % 3 })
+  }
+}
+
 // Finishes field 7 with this many hundreds of points, and returns the best that its garden shows.
 fn finish_game(tab: BrowserTab, kind: Kind, hundreds: Int, is_timed: Bool = true) -> Int {
-  var answers = List<Text>()
-  for round in 1..=10 {
-    is_right = round <= hundreds
-    answers.push(match deal.puzzle(Field { kind, number: 7 }, round) {
-      :counting(marked) => {
-        counts = if is_right { "{marked.answer.left},{marked.answer.right}" } else { "2,2" }
-        "\{\"counted\":[{counts},false]}"
-      }
-      :spotting(lineup) =>
-        "\{\"picked\":{if is_right { lineup.answer } else { (lineup.answer + 1) % 3 }}}"
-    })
-  }
-
-  name = if kind == :wild { "wild" } else { "field" }
-  tab.store(
-    :unsent,
-    "kept-game",
-    "\{\"{name}\":7,\"is_timed\":{is_timed},\"answers\":[{answers.join(",")}],"
-      + `"phase":"revealed","looked_twice":false}`,
-  )
-  tab.reload()
-  tab.click("Carry on")
+  field = Field { kind, number: 7 }
+  answers = List.filled_by(10, at => answer_to(field, at + 1, at < hundreds))
+  store_game(tab, game_text(field, answers, is_timed: is_timed))
+  reload_and_carry_on(tab)
   tab.click("See your garden")
   expect tab.texts(css(".points strong")) == ["{100 * hundreds} of 1000 points"]
   tab.texts(css(".points"))[0].cut_text(" is ").1?.to_int() else 0

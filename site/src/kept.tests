@@ -2,10 +2,11 @@ import test_tabs { BrowserTab, becomes_true, css, open_tab, wait }
 import ./picture { expect_arms }
 import ./player {
   count_all_flowers, count_each, count_flower, estimate, glimpse, look_again, pick_flowers,
-  start_game, start_in,
+  reload_and_carry_on, start_game, start_in,
 }
 import ./rules/deal { Field }
 import ./rules/dealt { field_7, flower_in }
+import ./stored { game_text, store_game, stored_game }
 
 with test_tabs
 
@@ -13,11 +14,6 @@ with test_tabs
 fn offer(tab: BrowserTab) -> Text? {
   if not tab.is_visible("Carry on") { return none }
   tab.texts(css("#standing")).join("")
-}
-
-fn reload_and_carry_on(tab: BrowserTab) {
-  tab.reload()
-  tab.click("Carry on")
 }
 
 // Field 7, with 190 points.
@@ -218,17 +214,17 @@ test "a page that hasn't heard of later moves takes none from its old place" {
   first = game_at_sliders()
   button = each("Count the arms", look_again)
   later = open_tab("/", browser: "elsewhere")
-  later.store(:unsent, "kept-game", first.stored(:unsent, "kept-game"))
+  store_game(later, stored_game(first))
   later.click("Carry on")
   estimate(later, 10, 10)
   later.click("Skip")
   later.click("Next round")
   count_flower(later, 19, 11)
-  kept_game = later.stored(:unsent, "kept-game")
-  first.store(:unsent, "kept-game", kept_game, is_heard: false)
+  kept_game = stored_game(later)
+  store_game(first, kept_game, is_heard: false)
   first.click(button)
   expect standing(first) == ["Round 2 of 10", "124 points", "Exactly right!"]
-  expect first.stored(:unsent, "kept-game") == kept_game
+  expect stored_game(first) == kept_game
 }
 
 test "a look that one tab takes is spent in the other, and isn't cut short by it" {
@@ -266,13 +262,13 @@ test "a tab whose move couldn't be stored still catches up" {
 
 test "a page plays on if the kept game is gone, is behind it, or couldn't have been played" {
   tab = game_at_sliders()
-  at_sliders = tab.stored(:unsent, "kept-game") else panic("it's kept")
+  at_sliders = stored_game(tab)
   estimate(tab, 21, 13)
   tab.click("Skip")
-  at_result = tab.stored(:unsent, "kept-game") else panic("it's kept")
+  at_result = stored_game(tab)
   impossible = at_result.replace("]}]", `]},{"picked":0}]`)
   expect impossible != at_result
-  tab.store(:unsent, "kept-game", each("null", "daisy", at_sliders, impossible))
+  store_game(tab, each("null", "daisy", at_sliders, impossible))
   tab.click("Next round")
   expect offer(open_tab("/")) == "Round 2 of 10 · 100 points"
 }
@@ -280,30 +276,26 @@ test "a page plays on if the kept game is gone, is behind it, or couldn't have b
 test "if two pages came to answer a round differently, the kept answer stands" {
   tab = game_at_sliders()
   estimate(tab, 21, 13)
-  at_result = tab.stored(:unsent, "kept-game") else panic("it's kept")
+  at_result = stored_game(tab)
   tab.click("Skip")
   tab.click("Next round")
-  tab.store(:unsent, "kept-game", at_result.replace("[21,13,", "[10,10,"))
+  store_game(tab, at_result.replace("[21,13,", "[10,10,"))
   expect standing(tab) == ["Round 1 of 10", "24 points", "That one fooled you"]
 }
 
 // A game at its first result, as it was stored before games had ids.
-fn game_with_no_id(field: Int, left: Int) -> Text {
-  `{"field":`
-    + "{field}"
-    + `,"is_timed":true,"answers":[{"counted":[`
-    + "{left}"
-    + `,13,false]}],"phase":"revealed","looked_twice":false}`
+fn game_with_no_id(number: Int, left: Int) -> Text {
+  game_text(Field.classic(number), [:counted(left, 13, false)])
 }
 
 test "a game with no id is caught up with too, and isn't taken for another that has none" {
   first = open_tab("/")
-  first.store(:unsent, "kept-game", game_with_no_id(7, 21))
+  store_game(first, game_with_no_id(7, 21))
   first.click("Carry on")
   second = carry_on_in_new_tab()
   second.click("Next round")
   expect standing(first) == ["Round 2 of 10", "100 points", "Keep your eye on the ring"]
-  first.store(:unsent, "kept-game", each(game_with_no_id(7, 20), game_with_no_id(8, 21)))
+  store_game(first, each(game_with_no_id(7, 20), game_with_no_id(8, 21)))
   expect standing(first) == ["Round 2 of 10", "100 points", "Keep your eye on the ring"]
 }
 
@@ -340,12 +332,12 @@ test "closing a flower by hand is a move" {
 
 test "a first screen that slept through later moves doesn't carry on from before them" {
   tab = game_at_round_3()
-  later = tab.stored(:unsent, "kept-game")
+  later = stored_game(tab)
   tab.reload()
   tab.click("Play")
   tab.reload()
   is_over = each(false, true)
-  tab.store(:unsent, "kept-game", if is_over { some("null") } else { later }, is_heard: false)
+  store_game(tab, if is_over { "null" } else { later }, is_heard: false)
   expect offer(tab) == "Round 1 of 10 · 0 points"
   tab.click("Carry on")
   if is_over {
@@ -359,7 +351,7 @@ test "a tab that slept through another's moves still keeps its own" {
   tab = start_game()
   tab.click("Open the flower")
   wait(1s)
-  tab.store(:unsent, "kept-game", "null", is_heard: false)
+  store_game(tab, "null", is_heard: false)
   tab.click("I’ve seen enough")
   reload_and_carry_on(tab)
   expect tab.is_visible("How many arms?")
@@ -375,7 +367,7 @@ const perfect_game = `{"field":7,"is_timed":true,"answers":[`
 fn open_with_best_of_700(kept_game: Str) -> BrowserTab {
   tab = open_tab("/?field=7")
   tab.store(:local, "best-score", "700")
-  tab.store(:unsent, "kept-game", kept_game)
+  store_game(tab, kept_game)
   tab.reload()
   tab
 }

@@ -6,6 +6,7 @@ import ./player {
 }
 import ./rules/deal { Field }
 import ./rules/dealt { field_7, flower_in, lineup_in, wild_7 }
+import ./stored { store_game }
 
 with test_tabs
 
@@ -84,9 +85,8 @@ test "a wild game carries on as wild from a classic link" {
 
 test "a game that was kept before there were wild fields carries on as classic" {
   tab = open_tab("/")
-  tab.store(
-    :unsent,
-    "kept-game",
+  store_game(
+    tab,
     `{"field":7,"is_timed":true,"answers":[{"counted":[20,13,false]},{"counted":[19,11,false]}],`
       + `"phase":"waiting","looked_twice":false}`,
   )

@@ -28,6 +28,11 @@ pub fn start_in(tab: BrowserTab, field: Field, is_timed: Bool = true) {
   tab.click("Play")
 }
 
+pub fn reload_and_carry_on(tab: BrowserTab) {
+  tab.reload()
+  tab.click("Carry on")
+}
+
 pub fn glimpse(tab: BrowserTab) {
   tab.click("Open the flower")
   wait(1s)

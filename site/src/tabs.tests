@@ -5,6 +5,7 @@ import test_tabs { BrowserTab, css, open_tab, wait }
 import ./player { estimate, look_again, start_in }
 import ./rules/dealt { field_7 }
 import ./rules/keeping { KeptGame }
+import ./stored { store_game, stored_game }
 
 with test_tabs
 
@@ -17,11 +18,7 @@ type Deed = one_move | two_moves | three_moves | second_look | carry_on | play
 // The games are numbered by the presses of Play.
 data Table { pages: List<BrowserTab>, games: List<Int> = [0, 0, 0], kept_game: Int = 0 }
 
-fn stored(page: BrowserTab) -> Text {
-  page.stored(:unsent, "kept-game") else panic("no game here reaches its garden")
-}
-
-fn kept_in(page: BrowserTab) -> KeptGame { json.decode<KeptGame>(stored(page)) }
+fn kept_in(page: BrowserTab) -> KeptGame { json.decode<KeptGame>(stored_game(page)) }
 
 fn looks_taken(kept: KeptGame) -> Int {
   finished = kept.answers.sum(answer => if answer is :counted(_, _, true) { 2 } else { 1 })
@@ -32,7 +29,7 @@ fn looks_taken(kept: KeptGame) -> Int {
 fn Table.share(self, from: Seat, deaf: Seat) {
   for seat, page in @pages {
     if seat != from {
-      page.store(:unsent, "kept-game", stored(@pages[from]), is_heard: seat != deaf)
+      store_game(page, stored_game(@pages[from]), is_heard: seat != deaf)
     }
   }
 }

@@ -1,7 +1,9 @@
 // The moment when a flower's coloring ends, and its result takes Skip's place.
 import test_tabs { BoundingBox, BrowserTab, becomes_true, css, open_blank_tab, open_tab, wait }
-import ../player { estimate, glimpse, start_in }
-import ../rules/dealt { field_7 }
+import ../player { estimate, glimpse, reload_and_carry_on, start_in }
+import ../rules/dealt { field_7, wild_7 }
+import ../rules/keeping { Answer }
+import ../stored { game_text, store_game }
 import ../windows { is_in_window, scene_heights, scene_widths }
 
 with test_tabs
@@ -56,16 +58,9 @@ test "a late Enter on Skip leaves the result, and another begins the next round"
 
 // Wild field 7's sixth round, after a second look, where the result is at its tallest.
 fn color_in_near_miss(tab: BrowserTab) {
-  answers = List.filled(5, `{"counted":[2,2,false]}`).join(",")
-  tab.store(
-    :unsent,
-    "kept-game",
-    `{"wild":7,"is_timed":true,"answers":[`
-      + answers
-      + `],"phase":"answering","looked_twice":true}`,
-  )
-  tab.reload()
-  tab.click("Carry on")
+  answers = List.filled(5, Answer.counted(2, 2, false))
+  store_game(tab, game_text(wild_7, answers, phase: :answering, looked_twice: true))
+  reload_and_carry_on(tab)
   estimate(tab, 60, 13)
 }
 

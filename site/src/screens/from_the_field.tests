@@ -1,10 +1,13 @@
 import test_tabs { BrowserTab, css, open_blank_tab, open_tab, role, wait }
 import ../picture { expect_arms, expect_ring, expect_seeds, outlined_seeds, shapes_in }
-import ../player { count_all_flowers, count_flower, play_perfectly, start_game, start_in }
+import ../player {
+  count_all_flowers, count_flower, play_perfectly, reload_and_carry_on, start_game, start_in,
+}
 import ../rules/deal { Field }
 import ../rules/dealt { field_7, flower_in, wild_7 }
 import ../rules/head { Head, Side }
 import ../rules/ruler
+import ../stored { stored_game }
 import ../windows { is_in_window }
 
 with test_tabs
@@ -102,11 +105,9 @@ test "the flowers are offered after Carry on, and changing one leaves the game a
   tab = start_game()
   play_perfectly(tab, field_7, 1, 3)
   count_flower(tab, 19, 31)
-  (in_the_game, kept) = (drawn_seeds(tab), tab.stored(:unsent, "kept-game"))
-  expect kept is not none
+  (in_the_game, kept) = (drawn_seeds(tab), stored_game(tab))
   for _ in 1..=2 {
-    tab.reload()
-    tab.click("Carry on")
+    reload_and_carry_on(tab)
     expect counts(tab) == "19 & 31" and tab.texts(css(".score")) == ["400 points"]
     tab.click("Greenhouse")
     expect offers(tab) == ["Round 1", "Round 2", "Round 3", "Round 4"]
@@ -120,7 +121,7 @@ test "the flowers are offered after Carry on, and changing one leaves the game a
 
     tab.click("Field")
     expect counts(tab) == "19 & 31" and tab.texts(css(".score")) == ["400 points"]
-    expect drawn_seeds(tab) == in_the_game and tab.stored(:unsent, "kept-game") == kept
+    expect drawn_seeds(tab) == in_the_game and stored_game(tab) == kept
   }
 }
 

@@ -1,7 +1,9 @@
 import random
 import test_tabs { BrowserTab, css, open_blank_tab, wait }
 import ../picture { expect_seeds, outlined_seeds, shapes_in }
-import ../player { count_all_flowers, count_blindly, count_each, count_flower, play_perfectly, start_game, start_in }
+import ../player {
+  count_all_flowers, count_blindly, count_each, count_flower, play_perfectly, start_game, start_in,
+}
 import ../rules/dealt { field_7, lineup_in }
 import ../rules/ruler
 import ../windows { is_in_window }

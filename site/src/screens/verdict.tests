@@ -1,6 +1,8 @@
 import test_tabs { BrowserTab, css, wait }
 import ../picture { coordinates, expect_arms, expect_numbers, expect_ring, expect_seeds }
-import ../player { count_flower, estimate, glimpse, look_again, play_perfectly, start_game }
+import ../player {
+  count_flower, estimate, glimpse, look_again, play_perfectly, reload_and_carry_on, start_game,
+}
 import ../rules/deal { Field }
 import ../rules/dealt { field_7, flower_in, wild_7 }
 import ../rules/puzzles
@@ -212,8 +214,7 @@ test "a reload returns to the near miss that was asked" {
   (tab, asked) = (at_near_miss(7), flower_in(wild_7, 6))
   count_flower(tab, 13, 60)
   tab.click(regrow)
-  tab.reload()
-  tab.click("Carry on")
+  reload_and_carry_on(tab)
   expect_on_show(tab, asked)
   expect tab.texts(css(".score, .count, .points")) == ["600 points", "13", "60", "100 points"]
   expect tab.attribute(regrow, "aria-pressed") == "false"
