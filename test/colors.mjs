@@ -2,6 +2,7 @@
 // Plays field 7, and reads its colors from the pixels on the screen.
 import assert from "node:assert/strict"
 import { withBrowser } from "./chromium.mjs"
+import { closeFlower, countEach, estimate, expectTexts, press } from "./player.mjs"
 
 // These are wide enough for any shade, but leave out the seeds' browns and the petals' yellows.
 function nameOf([red, green, blue]) {
@@ -10,21 +11,6 @@ function nameOf([red, green, blue]) {
   if (red > 200 && red > green + 40 && blue > green + 10) return "pink"
   if (red > 200 && green < 110 && blue < 90) return "red"
   return "other"
-}
-
-// In the page: plays on until a button shows, and presses it.
-async function playOnAndPress(label) {
-  const onward = ["Open the flower", "I’ve seen enough", "Count the arms", "Skip", "Next round"]
-  const find = labels => [...document.querySelectorAll("button:enabled")]
-    .find(button => labels.includes(button.ariaLabel ?? button.textContent))
-  const pause = () => new Promise(resolve => setTimeout(resolve, 100))
-  while (!find([label])) {
-    find(onward)?.click()
-    await pause()
-  }
-
-  find([label]).click()
-  await pause()
 }
 
 // In the page: for each match, the pixels at some spots that it should paint.
@@ -81,15 +67,17 @@ await withBrowser(async browser => {
     assert.deepEqual(colors, expected, `${selector} should be ${expected}, but is ${colors}`)
   }
 
-  for (const button of ["Play", "Open the flower"]) {
-    await tab.run(playOnAndPress, button)
+  for (const [button, heading] of [["Play", "Keep your eye on the ring"], ["Open the flower", "Look!"]]) {
+    await press(tab, button)
+    await expectTexts(tab, "h2", [heading])
     await expectColors(".ring", ["white"])
   }
 
-  await tab.run(playOnAndPress, "Arms curving left: increase")
+  await closeFlower(tab)
   await expectColors("[aria-label='Arms curving left']", ["blue"])
   await expectColors("[aria-label='Arms curving right']", ["pink"])
-  await tab.run(playOnAndPress, "Both")
+  await estimate(tab, [21, 13])
+  await expectTexts(tab, "[aria-pressed=true]", ["Both"])
   await expectColors(".ring", ["white"])
 
   const families = [["left", "Left arms", 21, "blue"], ["right", "Right arms", 13, "pink"]]
@@ -100,11 +88,15 @@ await withBrowser(async browser => {
 
   // A family that's shown alone has its seeds filled in, as it does while it's being counted.
   for (const [side, button, arms, color] of families) {
-    await tab.run(playOnAndPress, button)
+    await press(tab, button)
+    await expectTexts(tab, "[aria-pressed=true]", [button])
     await expectColors(`.family.${side} .arm-seeds`, Array(arms).fill(color))
   }
 
   // In round 7, C is the golden head, which has no squeezed seeds.
-  await tab.run(playOnAndPress, "Flower B")
+  await press(tab, "Next round")
+  await countEach(tab, Array(5).fill([10, 10]))
+  await press(tab, "Flower B")
+  await expectTexts(tab, ".chosen .name", ["B · your pick"])
   await expectColors(".squeezed", ["red", "red", "nothing"])
 })

@@ -2,18 +2,13 @@
 // Kills the browser soon after a best score is set, which a page test can't do.
 import { setTimeout as sleep } from "node:timers/promises"
 import { withBrowser } from "./chromium.mjs"
-import { estimate, expectTexts, glimpse, press } from "./player.mjs"
+import { countEach, expectTexts, press } from "./player.mjs"
 
 const classic = [[21, 13], [19, 11], [34, 21], [19, 31], [49, 30], [55, 34]]
 const wild = [[9, 23], [25, 16], [17, 47], [19, 33], [24, 55], [13, 60]]
 
 async function finish(tab, guesses, letters) {
-  for (const counts of guesses) {
-    await glimpse(tab)
-    await estimate(tab, counts)
-    await press(tab, "Next round")
-  }
-
+  await countEach(tab, guesses)
   for (const [at, letter] of [...letters].entries()) {
     await press(tab, `Flower ${letter}`)
     await press(tab, at === 3 ? "See your garden" : "Next round")

@@ -31,7 +31,12 @@ export function press(tab, label) {
 
 export async function glimpse(tab) {
   await press(tab, "Open the flower")
-  await until(2, async () => {
+  await closeFlower(tab)
+}
+
+// A flower that has just opened ignores the press, and one whose time is up has no button.
+export function closeFlower(tab) {
+  return until(2, async () => {
     await tab.run(() => document.querySelector("progress ~ button")?.click())
     return tab.run(() => document.querySelectorAll("[type=range]").length)
   })
@@ -44,6 +49,15 @@ export async function estimate(tab, counts) {
   }), counts)
   await press(tab, "Count the arms")
   await press(tab, "Skip")
+}
+
+// Plays a round for each guess, and moves on from it.
+export async function countEach(tab, guesses) {
+  for (const counts of guesses) {
+    await glimpse(tab)
+    await estimate(tab, counts)
+    await press(tab, "Next round")
+  }
 }
 
 // Goes Back or Forward, to a page at another address.
