@@ -1,12 +1,12 @@
 import test_tabs { BrowserTab, becomes_true, css, open_tab, wait }
 import ./picture { expect_arms }
 import ./player {
-  count_all_flowers, count_each, count_flower, estimate, glimpse, look_again, pick_flowers,
-  reload_and_carry_on, start_game, start_in,
+  count_all_flowers, count_each, count_flower, estimate, field_7_counts, game_at_round_3, glimpse,
+  look_again, pick_flowers, reload_and_carry_on, start_game, start_in,
 }
 import ./rules/deal { Field }
 import ./rules/dealt { field_7, flower_in }
-import ./stored { game_text, store_game, stored_game }
+import ./stored { damaged_games, game_text, older_perfect_game, store_game, stored_game }
 
 with test_tabs
 
@@ -14,13 +14,6 @@ with test_tabs
 fn offer(tab: BrowserTab) -> Text? {
   if not tab.is_visible("Carry on") { return none }
   tab.texts(css("#standing")).join("")
-}
-
-// Field 7, with 190 points.
-fn game_at_round_3() -> BrowserTab {
-  tab = start_game()
-  count_each(tab, [(20, 13), (19, 11)])
-  tab
 }
 
 test "Carry on is the main button once there's a game, and Play then says what it replaces" {
@@ -32,17 +25,13 @@ test "Carry on is the main button once there's a game, and Play then says what i
   expect tab.has_text(css("main"), "Starts a new game, which replaces the kept one.")
 }
 
-test "a game carries on from its round, with its points, and can set the best score" {
+test "a game carries on from its round, with its points" {
   tab = game_at_round_3()
   tab.reload()
   expect offer(tab) == "Round 3 of 10 · 190 points"
   tab.click("Carry on")
   expect tab.texts(css(".round, .score")) == ["Round 3 of 10", "190 points"]
   expect tab.is_focused("Open the flower") and not tab.is_visible(css(".seeds"))
-  count_each(tab, [(34, 21), (19, 31), (49, 30), (55, 34)])
-  pick_flowers(tab, ["C", "A", "A", "D"])
-  expect tab.texts(css(".points")) == ["990 of 1000 points · Your best against the timer is 990"]
-  expect tab.stored(:local, "best-score") == "990"
 }
 
 test "a timed look that was under way is over, and still counts as a look" {
@@ -89,7 +78,7 @@ test "a wrong pick can't be taken back" {
   for letter in ["A", "B", "C"] { expect tab.is_disabled("Flower {letter}") }
 }
 
-test "a game with no timer carries on with none, sets no best score, and is shared as untimed" {
+test "a game with no timer carries on with none, and is shared as untimed" {
   tab = start_game(is_timed: false)
   tab.click("Open the flower")
   tab.reload()
@@ -103,10 +92,9 @@ test "a game with no timer carries on with none, sets no best score, and is shar
   tab.click("Skip")
   tab.click("Next round")
   expect tab.has_text(css(".panel"), "The flower stays open until you close it.")
-  count_each(tab, [(19, 11), (34, 21), (19, 31), (49, 30), (55, 34)])
+  count_each(tab, field_7_counts[1..])
   pick_flowers(tab, ["C", "A", "A", "B"])
   expect tab.texts(css(".points")) == ["900 of 1000 points"]
-  expect tab.stored(:local, "best-score") is none
   if each(false, true) { tab.click("No timer") }
   tab.click("Challenge a friend")
   copied = tab.copied() else ""
@@ -357,53 +345,34 @@ test "a tab that slept through another's moves still keeps its own" {
   expect tab.is_visible("How many arms?")
 }
 
-// A perfect game as this version stores it, which later ones have to read too.
-const perfect_game = `{"field":7,"is_timed":true,"answers":[`
-  + `{"counted":[21,13,false]},{"counted":[19,11,false]},{"counted":[34,21,false]},`
-  + `{"counted":[19,31,false]},{"counted":[49,30,false]},{"counted":[55,34,false]},`
-  + `{"picked":2},{"picked":0},{"picked":0},{"picked":3}`
-  + `],"phase":"revealed","looked_twice":false}`
-
-fn open_with_best_of_700(kept_game: Str) -> BrowserTab {
+fn open_with(kept_game: Str) -> BrowserTab {
   tab = open_tab("/?field=7")
-  tab.store(:local, "best-score", "700")
   store_game(tab, kept_game)
   tab.reload()
   tab
 }
 
-test "a game that this version stored can be carried on" {
-  expect offer(open_with_best_of_700(perfect_game)) == "Round 10 of 10 · 1000 points"
+test "a game that was kept before there were ids can be carried on" {
+  expect offer(open_with(older_perfect_game)) == "Round 10 of 10 · 1000 points"
 }
 
-test "a kept game's last answer sets the best score that a crash lost, if it was timed" {
-  (is_timed, best) = each((true, "1000"), (false, "700"))
-  tab = open_with_best_of_700(perfect_game.replace(`"is_timed":true`, `"is_timed":` + "{is_timed}"))
-  tab.click("Carry on")
-  expect tab.stored(:local, "best-score") == best
+test "a game is kept in the older form, with its id in front" {
+  tab = start_game()
+  count_all_flowers(tab)
+  pick_flowers(tab, ["C", "A", "A"])
+  tab.click("Flower D")
+  kept_game = stored_game(tab)
+  (id, rest) = kept_game.cut(',')
+  expect id.starts_with(`{"id":"`) and rest == older_perfect_game[1..]
 }
 
-test "what's unreadable, or couldn't have been played, is no game, and leaves the best alone" {
-  tab = open_with_best_of_700(
-    each(
-      "daisy",
-      "",
-      "[]",
-      perfect_game[..100],
-      perfect_game.replace(`"is_timed":true,`, ""),
-      perfect_game.replace(`"field":7`, `"field":0`),
-      perfect_game.replace(`{"picked":3}`, `{"picked":3},{"picked":3}`),
-      perfect_game.replace(`{"picked":3}`, `{"picked":4}`),
-      perfect_game.replace("[21,13,", "[81,13,"),
-      perfect_game.replace("revealed", "finished"),
-    )
-  )
+test "what's unreadable, or couldn't have been played, is no game" {
+  tab = open_with(each(damaged_games))
   expect offer(tab) is none and tab.texts(css(".primary")) == ["Play"]
   tab.click("Play")
   count_flower(tab, 21, 13)
   tab.reload()
   expect offer(tab) == "Round 1 of 10 · 100 points"
-  expect tab.stored(:local, "best-score") == "700"
 }
 
 test "a move that can't be stored isn't taken back by carrying on from before it" {

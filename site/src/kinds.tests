@@ -1,9 +1,7 @@
 // Choosing, keeping and sharing a game's kind.
 import test_tabs { BrowserTab, css, open_tab }
 import ./picture { expect_seeds }
-import ./player {
-  count_all_flowers, count_flower, pick_flowers, play_blindly, play_perfectly, start_game, start_in,
-}
+import ./player { count_flower, play_blindly, play_perfectly, start_game }
 import ./rules/deal { Field }
 import ./rules/dealt { field_7, flower_in, lineup_in, wild_7 }
 import ./stored { store_game }
@@ -13,10 +11,6 @@ with test_tabs
 fn challenge(tab: BrowserTab) -> Text {
   tab.click("Challenge a friend")
   tab.copied() else panic("the challenge was copied")
-}
-
-fn bests(tab: BrowserTab) -> List<Text> {
-  [tab.stored(:local, "best-score") else "none", tab.stored(:local, "best-wild-score") else "none"]
 }
 
 fn link_lines(tab: BrowserTab) -> List<Text> {
@@ -32,31 +26,7 @@ fn expect_flower(tab: BrowserTab, field: Field, round: Int) {
   expect_seeds(tab, ".flower", marked.head)
 }
 
-test "each kind has its own best score, and the one from before wild fields is classic" {
-  set_time_limit(120s)
-  tab = open_tab("/")
-  tab.store(:local, "best-score", "700")
-  tab.visit("/?wild=7")
-  expect tab.is_checked("Wild")
-  tab.click("Play")
-  play_perfectly(tab, wild_7, 1, 10)
-  expect tab.texts(css(".points"))
-    == ["1000 of 1000 points · Your best against the timer on a wild field is 1000"]
-  copied = challenge(tab)
-  expect copied.starts_with("I scored 1000 on a wild field in Spirals in the Sunflower.")
-  expect copied.ends_with("/?wild=7")
-  start_in(tab, field_7)
-  count_all_flowers(tab)
-  pick_flowers(tab, ["A", "B", "B", "A"])
-  for _ in 1..=2 {
-    expect tab.texts(css(".points")) == ["600 of 1000 points · Your best against the timer is 700"]
-    tab.click("Wild")
-  }
-
-  expect bests(tab) == ["700", "1000"]
-}
-
-test "an untimed wild game sets no best, and is shared as it was played, whatever the switches say" {
+test "an untimed wild game is shared as it was played, whatever the switches say" {
   set_time_limit(120s)
   last = lineup_in(wild_7, 10)
   tab = start_game(wild_7, is_timed: false)
@@ -70,7 +40,7 @@ test "an untimed wild game sets no best, and is shared as it was played, whateve
   expect copied.starts_with(
     "I scored 900 on a wild field with no timer in Spirals in the Sunflower."
   )
-  expect copied.ends_with("/?wild=7") and bests(tab) == ["none", "none"]
+  expect copied.ends_with("/?wild=7")
 }
 
 test "a wild game carries on as wild from a classic link" {
@@ -99,9 +69,9 @@ test "a game that was kept before there were wild fields carries on as classic" 
 
 test "a game that's carried on keeps its kind to its garden, whatever the link and the switch said" {
   set_time_limit(120s)
-  (link, other_link, field, saved) = each(
-    ("/?wild=7", "/?field=7", wild_7, "none 1000"),
-    ("/?field=7", "/?wild=7", field_7, "1000 none"),
+  (link, other_link, field, boast) = each(
+    ("/?wild=7", "/?field=7", wild_7, "I scored 1000 on a wild field"),
+    ("/?field=7", "/?wild=7", field_7, "I scored 1000"),
   )
   tab = start_game(field)
   tab.visit(other_link)
@@ -109,7 +79,8 @@ test "a game that's carried on keeps its kind to its garden, whatever the link a
   always(() => not tab.is_visible(css("[role=switch]")), () => play_perfectly(tab, field, 1, 9))
   play_perfectly(tab, field, 10, 10)
   expect tab.is_checked("Wild") == (field.kind == :wild)
-  expect bests(tab).join(" ") == saved and challenge(tab).ends_with(link)
+  copied = challenge(tab)
+  expect copied.starts_with("{boast} in Spirals in the Sunflower.") and copied.ends_with(link)
 }
 
 test "a valid wild link wins over a classic one, and an invalid one is ignored" {
@@ -170,17 +141,4 @@ test "the garden's switch sets the next game's kind" {
     tab.click("Play a new field")
     expect tab.texts(css(".round")) == ["{header}Round 1 of 10"]
   }
-}
-
-test "games of both kinds in two tabs keep their own bests, and the one that moved last is kept" {
-  set_time_limit(120s)
-  (wild, classic) = (start_game(wild_7), start_game(field_7))
-  play_perfectly(wild, wild_7, 1, 9)
-  count_all_flowers(classic)
-  expect open_tab("/").texts(css("#standing")) == ["Round 7 of 10 · 600 points"]
-  pick_flowers(classic, ["C", "A", "A", "A"])
-  play_perfectly(wild, wild_7, 10, 10)
-  expect bests(wild) == ["900", "1000"]
-  expect classic.texts(css(".points"))
-    == ["900 of 1000 points · Your best against the timer is 900"]
 }

@@ -63,6 +63,13 @@ pub fn count_each(tab: BrowserTab, guesses: [(Int, Int)]) -> ignorable List<Text
   shown
 }
 
+// Field 7, with 190 points.
+pub fn game_at_round_3() -> BrowserTab {
+  tab = start_game()
+  count_each(tab, [(20, 13), (19, 11)])
+  tab
+}
+
 // Gives the right answer for each of field 7's flowers.
 pub fn count_all_flowers(tab: BrowserTab) {
   expect count_each(tab, field_7_counts)

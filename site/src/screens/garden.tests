@@ -1,7 +1,6 @@
-import test_tabs { BrowserTab, css, open_blank_tab, open_tab, wait }
-import ../player { count_all_flowers, pick_flowers, play_blindly, start_game, start_in }
+import test_tabs { BrowserTab, css, open_tab, wait }
+import ../player { count_all_flowers, pick_flowers, play_blindly, start_game }
 import ../rules/deal { Field }
-import ../rules/dealt { field_7 }
 import ../sharing { Sharing }
 
 with test_tabs
@@ -100,89 +99,10 @@ test "a friend who follows the link gets the same rounds, in a field that was dr
   expect shared_field(friend) == shared_field(tab)
 }
 
-test "only a better score in a timed game replaces the best" {
-  (before, is_timed, after) = each((500, true, 900), (950, true, 950), (500, false, 500))
-  tab = open_blank_tab()
-  tab.store(:local, "best-score", "{before}")
-  start_in(tab, field_7, is_timed: is_timed)
-  count_all_flowers(tab)
-  pick_flowers(tab, ["C", "A", "A", "A"])
-  expect tab.texts(css(".points"))
-    == ["900 of 1000 points · Your best against the timer is {after}"]
-  expect tab.stored(:local, "best-score") == "{after}"
-}
-
-test "the best score is kept for someone who leaves without seeing the garden" {
-  tab = start_game()
-  count_all_flowers(tab)
-  pick_flowers(tab, ["C", "A", "A"])
-  tab.click("Flower D")
-  tab.reload()
-  expect tab.stored(:local, "best-score") == "1000"
-}
-
-// The page can be closed at any moment, so this holds after every step.
-test "what's saved is always the best timed game that has had all ten answers" {
-  set_time_limit(120s)
-  (before, is_timed) = (each(0, 850, 1000), each(true, false))
-  (picks, score) = each((["C", "A", "A", "A"], 900), (["A", "B", "A", "D"], 800))
-  tab = start_game(is_timed: is_timed)
-  tab.store(:local, "best-score", "{before}")
-  always(
-    () => {
-      is_over = tab.count(css(".done")) == 10 or tab.is_visible(css(".garden"))
-      best = if is_over and is_timed { max(before, score) } else { before }
-      tab.stored(:local, "best-score") == "{best}"
-    },
-    () => {
-      count_all_flowers(tab)
-      pick_flowers(tab, picks)
-    },
-  )
-}
-
-test "the timer can't be switched during a game, and switching it afterward sets no best score" {
-  tab = start_game(is_timed: false)
-  always(() => not tab.is_visible("No timer"), () => count_all_flowers(tab))
-  expect not tab.is_visible("No timer")
-  pick_flowers(tab, ["C", "A", "A", "D"])
-  expect tab.is_visible("No timer")
-  tab.click("No timer")
-  expect tab.texts(css(".points")) == ["1000 of 1000 points"]
-  expect tab.stored(:local, "best-score") is none
-}
-
-test "of two games that are played at once, the better one is kept" {
-  (better, worse) = (start_game(), start_game())
-  count_all_flowers(better)
-  count_all_flowers(worse)
-  pick_flowers(better, ["C", "A", "A", "A"])
-  pick_flowers(worse, ["A", "B", "B", "A"])
-  expect worse.texts(css(".points")) == ["600 of 1000 points · Your best against the timer is 900"]
-  expect better.stored(:local, "best-score") == "900"
-}
-
-test "a best score that can't be read, or that no game could give, is replaced" {
-  tab = open_blank_tab()
-  tab.store(:local, "best-score", each("daisy", "-1", "1001", "99999"))
-  start_in(tab, field_7)
-  count_all_flowers(tab)
-  pick_flowers(tab, ["C", "A", "A", "A"])
-  expect tab.stored(:local, "best-score") == "900"
-}
-
 test "each rank begins at its own score" {
   expect [0, 399, 400, 649].map(total => rank(total))
     == ["Seedling", "Seedling", "Gardener", "Gardener"]
   expect [650, 849, 850].map(total => rank(total)) == ["Botanist", "Botanist", "Golden eye"]
-}
-
-test "a game still ends when its score can't be saved" {
-  tab = start_game()
-  tab.set_storage_full(true)
-  count_all_flowers(tab)
-  pick_flowers(tab, ["C", "A", "A", "D"])
-  expect tab.texts(css("h2, .points strong")) == ["Golden eye", "1000 of 1000 points"]
 }
 
 test "a link names its field, from the first to the last" {
