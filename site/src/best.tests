@@ -2,7 +2,7 @@ import random
 import test_tabs { BrowserTab, css, open_tab }
 import ./player {
   count_all_flowers, count_each, count_flower, field_7_counts, game_at_round_3, pick_flowers,
-  play_perfectly, reload_and_carry_on, start_game, start_in,
+  play_perfectly, reload_and_carry_on, standing, start_game, start_in,
 }
 import ./rules/deal { Field, Kind, Round }
 import ./rules/dealt { field_7, wild_7 }
@@ -166,7 +166,7 @@ test "games of both kinds in two tabs keep their own bests, and the one that mov
   (wild, classic) = (start_game(wild_7), start_game(field_7))
   play_perfectly(wild, wild_7, 1, 9)
   count_all_flowers(classic)
-  expect open_tab("/").texts(css("#standing")) == ["Round 7 of 10 · 600 points"]
+  expect standing(open_tab("/")) == "Round 7 of 10 · 600 points"
   pick_flowers(classic, ["C", "A", "A", "A"])
   play_perfectly(wild, wild_7, 10, 10)
   expect saved(wild) == ("900", "900") and saved(wild, keys: :wild) == ("1000", "1000")

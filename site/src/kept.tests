@@ -2,19 +2,13 @@ import test_tabs { BrowserTab, becomes_true, css, open_tab, wait }
 import ./picture { expect_arms }
 import ./player {
   count_all_flowers, count_each, count_flower, estimate, field_7_counts, game_at_round_3, glimpse,
-  look_again, pick_flowers, reload_and_carry_on, start_game, start_in,
+  look_again, pick_flowers, reload_and_carry_on, standing, start_game, start_in,
 }
 import ./rules/deal { Field }
 import ./rules/dealt { field_7, flower_in }
-import ./stored { damaged_games, game_text, older_perfect_game, store_game, stored_game }
+import ./stored { damaged_games, older_perfect_game, store_game, stored_game }
 
 with test_tabs
-
-// The round and the points that are shown beside Carry on, if it's offered.
-fn offer(tab: BrowserTab) -> Text? {
-  if not tab.is_visible("Carry on") { return none }
-  tab.texts(css("#standing")).join("")
-}
 
 test "Carry on is the main button once there's a game, and Play then says what it replaces" {
   tab = open_tab("/")
@@ -28,7 +22,7 @@ test "Carry on is the main button once there's a game, and Play then says what i
 test "a game carries on from its round, with its points" {
   tab = game_at_round_3()
   tab.reload()
-  expect offer(tab) == "Round 3 of 10 · 190 points"
+  expect standing(tab) == "Round 3 of 10 · 190 points"
   tab.click("Carry on")
   expect tab.texts(css(".round, .score")) == ["Round 3 of 10", "190 points"]
   expect tab.is_focused("Open the flower") and not tab.is_visible(css(".seeds"))
@@ -123,7 +117,7 @@ test "a link to another field replaces nothing until Play is pressed" {
   expect tab.texts(css(".round, .count")) == ["Round 3 of 10", "34", "21"]
   start_in(tab, Field.classic(4242))
   tab.reload()
-  expect offer(tab) == "Round 1 of 10 · 0 points"
+  expect standing(tab) == "Round 1 of 10 · 0 points"
   tab.click("Carry on")
   count_flower(tab, 10, 10)
   expect tab.texts(css(".count")) == ["13", "21"]
@@ -141,208 +135,7 @@ test "a game is kept up to its last result, and not once its garden is reached" 
   plays_again = each(false, true)
   if plays_again { tab.click("Play a new field") }
   tab.reload()
-  expect offer(tab) == if plays_again { some("Round 1 of 10 · 0 points") } else { none }
-}
-
-test "two tabs play their own games, and the one that moved last is kept" {
-  (first, second) = (game_at_round_3(), start_game(Field.classic(4242)))
-  third = open_tab("/")
-  expect offer(third) == "Round 1 of 10 · 0 points"
-  count_flower(first, 34, 21)
-  expect first.texts(css(".count, .score")) == ["290 points", "34", "21"]
-  expect offer(third) == "Round 3 of 10 · 290 points"
-  count_flower(second, 13, 21)
-  expect second.texts(css(".count, .score")) == ["100 points", "13", "21"]
-  third.click("Carry on")
-  expect third.texts(css(".count, .score")) == ["100 points", "13", "21"]
-  expect first.texts(css(".round, .score")) == ["Round 3 of 10", "290 points"]
-}
-
-fn standing(tab: BrowserTab) -> List<Text> { tab.texts(css(".round, .score, h2")) }
-
-// Field 7, after round 1's look.
-fn game_at_sliders() -> BrowserTab {
-  tab = start_game()
-  glimpse(tab)
-  tab
-}
-
-fn carry_on_in_new_tab() -> BrowserTab {
-  tab = open_tab("/")
-  tab.click("Carry on")
-  tab
-}
-
-test "a tab catches up with its own game, and plays on from there" {
-  (first, second) = (game_at_sliders(), carry_on_in_new_tab())
-  estimate(second, 10, 10)
-  second.click("Skip")
-  for (left, right) in [(19, 11), (34, 21)] {
-    second.click("Next round")
-    count_flower(second, left, right)
-  }
-
-  expect standing(first) == ["Round 3 of 10", "224 points", "Exactly right!"]
-  expect first.screen().lines()[1..] == second.screen().lines()[1..]
-  first.click("Next round")
-  expect standing(second) == ["Round 4 of 10", "224 points", "Keep your eye on the ring"]
-}
-
-test "Play begins a different game, even on the same field" {
-  (first, second) = (game_at_sliders(), start_game())
-  count_each(second, [(21, 13)])
-  count_flower(second, 19, 11)
-  expect standing(first) == ["Round 1 of 10", "0 points", "How many arms?"]
-  estimate(first, 10, 10)
-  expect standing(second) == ["Round 2 of 10", "200 points", "Exactly right!"]
-  expect offer(open_tab("/")) == "Round 1 of 10 · 24 points"
-}
-
-test "a page that hasn't heard of later moves takes none from its old place" {
-  first = game_at_sliders()
-  button = each("Count the arms", look_again)
-  later = open_tab("/", browser: "elsewhere")
-  store_game(later, stored_game(first))
-  later.click("Carry on")
-  estimate(later, 10, 10)
-  later.click("Skip")
-  later.click("Next round")
-  count_flower(later, 19, 11)
-  kept_game = stored_game(later)
-  store_game(first, kept_game, is_heard: false)
-  first.click(button)
-  expect standing(first) == ["Round 2 of 10", "124 points", "Exactly right!"]
-  expect stored_game(first) == kept_game
-}
-
-test "a look that one tab takes is spent in the other, and isn't cut short by it" {
-  (first, second) = (start_game(), carry_on_in_new_tab())
-  for (looker, other, button) in [(first, second, "Open the flower"), (second, first, look_again)] {
-    looker.show()
-    looker.click(button)
-    wait(5900ms)
-    expect looker.is_visible(css(".seeds")) and not other.is_visible(css(".seeds"))
-    wait(1s)
-    expect other.is_enabled(look_again) == (button != look_again)
-  }
-}
-
-test "a tab that catches up leaves its coloring and its guess behind" {
-  (first, second) = (game_at_sliders(), carry_on_in_new_tab())
-  estimate(first, 21, 13)
-  second.click("Next round")
-  second.click("Open the flower")
-  expect first.texts(css(".guess")) == ["10", "10"]
-  estimate(first, 19, 11)
-  first.click("Skip")
-  wait(10s)
-  expect first.texts(css(".score, .count")) == ["200 points", "19", "11"]
-}
-
-test "a tab whose move couldn't be stored still catches up" {
-  (first, second) = (start_game(), carry_on_in_new_tab())
-  first.set_storage_full(true)
-  glimpse(first)
-  first.set_storage_full(false)
-  count_flower(second, 21, 13)
-  expect standing(first) == ["Round 1 of 10", "100 points", "Exactly right!"]
-}
-
-test "a page plays on if the kept game is gone, is behind it, or couldn't have been played" {
-  tab = game_at_sliders()
-  at_sliders = stored_game(tab)
-  estimate(tab, 21, 13)
-  tab.click("Skip")
-  at_result = stored_game(tab)
-  impossible = at_result.replace("]}]", `]},{"picked":0}]`)
-  expect impossible != at_result
-  store_game(tab, each("null", "daisy", at_sliders, impossible))
-  tab.click("Next round")
-  expect offer(open_tab("/")) == "Round 2 of 10 · 100 points"
-}
-
-test "if two pages came to answer a round differently, the kept answer stands" {
-  tab = game_at_sliders()
-  estimate(tab, 21, 13)
-  at_result = stored_game(tab)
-  tab.click("Skip")
-  tab.click("Next round")
-  store_game(tab, at_result.replace("[21,13,", "[10,10,"))
-  expect standing(tab) == ["Round 1 of 10", "24 points", "That one fooled you"]
-}
-
-// A game at its first result, as it was stored before games had ids.
-fn game_with_no_id(number: Int, left: Int) -> Text {
-  game_text(Field.classic(number), [:counted(left, 13, false)])
-}
-
-test "a game with no id is caught up with too, and isn't taken for another that has none" {
-  first = open_tab("/")
-  store_game(first, game_with_no_id(7, 21))
-  first.click("Carry on")
-  second = carry_on_in_new_tab()
-  second.click("Next round")
-  expect standing(first) == ["Round 2 of 10", "100 points", "Keep your eye on the ring"]
-  store_game(first, each(game_with_no_id(7, 20), game_with_no_id(8, 21)))
-  expect standing(first) == ["Round 2 of 10", "100 points", "Keep your eye on the ring"]
-}
-
-test "a timer that runs out in one tab doesn't take back an answer from another" {
-  first = start_game()
-  first.click("Open the flower")
-  second = open_tab("/")
-  second.click("Carry on")
-  estimate(second, 20, 13)
-  first.show()
-  wait(7s)
-  expect standing(first) == ["Round 1 of 10", "90 points", "A sharp eye"]
-  expect offer(open_tab("/")) == "Round 1 of 10 · 90 points"
-}
-
-test "a timer that runs out doesn't replace another tab's game" {
-  first = game_at_round_3()
-  first.click("Open the flower")
-  _ = start_game()
-  first.show()
-  wait(7s)
-  expect first.is_visible("How many arms?")
-  expect offer(open_tab("/")) == "Round 1 of 10 · 0 points"
-}
-
-test "closing a flower by hand is a move" {
-  first = game_at_round_3()
-  first.click("Open the flower")
-  wait(1s)
-  _ = start_game()
-  first.click("I’ve seen enough")
-  expect offer(open_tab("/")) == "Round 3 of 10 · 190 points"
-}
-
-test "a first screen that slept through later moves doesn't carry on from before them" {
-  tab = game_at_round_3()
-  later = stored_game(tab)
-  tab.reload()
-  tab.click("Play")
-  tab.reload()
-  is_over = each(false, true)
-  store_game(tab, if is_over { "null" } else { later }, is_heard: false)
-  expect offer(tab) == "Round 1 of 10 · 0 points"
-  tab.click("Carry on")
-  if is_over {
-    expect offer(tab) is none and tab.is_visible("Play")
-  } else {
-    expect tab.texts(css(".round, .score")) == ["Round 3 of 10", "190 points"]
-  }
-}
-
-test "a tab that slept through another's moves still keeps its own" {
-  tab = start_game()
-  tab.click("Open the flower")
-  wait(1s)
-  store_game(tab, "null", is_heard: false)
-  tab.click("I’ve seen enough")
-  reload_and_carry_on(tab)
-  expect tab.is_visible("How many arms?")
+  expect standing(tab) == if plays_again { some("Round 1 of 10 · 0 points") } else { none }
 }
 
 fn open_with(kept_game: Str) -> BrowserTab {
@@ -353,7 +146,7 @@ fn open_with(kept_game: Str) -> BrowserTab {
 }
 
 test "a game that was kept before there were ids can be carried on" {
-  expect offer(open_with(older_perfect_game)) == "Round 10 of 10 · 1000 points"
+  expect standing(open_with(older_perfect_game)) == "Round 10 of 10 · 1000 points"
 }
 
 test "a game is kept in the older form, with its id in front" {
@@ -368,11 +161,11 @@ test "a game is kept in the older form, with its id in front" {
 
 test "what's unreadable, or couldn't have been played, is no game" {
   tab = open_with(each(damaged_games))
-  expect offer(tab) is none and tab.texts(css(".primary")) == ["Play"]
+  expect standing(tab) is none and tab.texts(css(".primary")) == ["Play"]
   tab.click("Play")
   count_flower(tab, 21, 13)
   tab.reload()
-  expect offer(tab) == "Round 1 of 10 · 100 points"
+  expect standing(tab) == "Round 1 of 10 · 100 points"
 }
 
 test "a move that can't be stored isn't taken back by carrying on from before it" {
@@ -386,7 +179,7 @@ test "a move that can't be stored isn't taken back by carrying on from before it
 
   tab.reload()
   wait(1s)
-  expect offer(tab) is none and tab.is_visible("Play")
+  expect standing(tab) is none and tab.is_visible("Play")
 }
 
 test "with storage full, the player is told once, and the game is kept again when there's room" {
@@ -406,7 +199,7 @@ test "with storage full, the player is told once, and the game is kept again whe
   tab.set_storage_full(false)
   tab.click("Flower C")
   tab.reload()
-  expect offer(tab) == "Round 7 of 10 · 700 points"
+  expect standing(tab) == "Round 7 of 10 · 700 points"
 }
 
 test "with storage full from the start, a game can be played to its garden" {

@@ -1,7 +1,7 @@
 // Choosing, keeping and sharing a game's kind.
 import test_tabs { BrowserTab, css, open_tab }
 import ./picture { expect_seeds }
-import ./player { count_flower, play_blindly, play_perfectly, start_game }
+import ./player { count_flower, play_blindly, play_perfectly, standing, start_game }
 import ./rules/deal { Field }
 import ./rules/dealt { field_7, flower_in, lineup_in, wild_7 }
 import ./stored { store_game }
@@ -47,7 +47,7 @@ test "a wild game carries on as wild from a classic link" {
   tab = start_game(wild_7)
   play_perfectly(tab, wild_7, 1, 2)
   tab.visit("/?field=7")
-  expect tab.texts(css("#standing")) == ["Wild · Round 3 of 10 · 200 points"]
+  expect standing(tab) == "Wild · Round 3 of 10 · 200 points"
   expect not tab.is_checked("Wild")
   tab.click("Carry on")
   expect_flower(tab, wild_7, 3)
@@ -61,7 +61,7 @@ test "a game that was kept before there were wild fields carries on as classic" 
       + `"phase":"waiting","looked_twice":false}`,
   )
   tab.visit(each("/", "/?wild=7"))
-  expect tab.texts(css("#standing")) == ["Round 3 of 10 · 190 points"]
+  expect standing(tab) == "Round 3 of 10 · 190 points"
   tab.click("Carry on")
   count_flower(tab, 10, 10)
   expect tab.texts(css(".round, .count")) == ["Round 3 of 10", "34", "21"]

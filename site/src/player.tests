@@ -33,6 +33,12 @@ pub fn reload_and_carry_on(tab: BrowserTab) {
   tab.click("Carry on")
 }
 
+// The round and the points that are shown beside Carry on, if it's offered.
+pub fn standing(tab: BrowserTab) -> Text? {
+  if not tab.is_visible("Carry on") { return none }
+  tab.texts(css("#standing")).join("")
+}
+
 pub fn glimpse(tab: BrowserTab) {
   tab.click("Open the flower")
   wait(1s)

@@ -2,13 +2,220 @@
 import json
 import random
 import test_tabs { BrowserTab, css, open_tab, wait }
-import ./player { estimate, look_again, start_in }
+import ./player {
+  count_each, count_flower, estimate, game_at_round_3, glimpse, look_again, reload_and_carry_on,
+  standing, start_game, start_in,
+}
+import ./rules/deal { Field }
 import ./rules/dealt { field_7 }
 import ./rules/keeping { KeptGame }
-import ./stored { store_game, stored_game }
+import ./stored { game_text, store_game, stored_game }
 
 with test_tabs
 
+// The round, the points and the heading that a page shows.
+fn position(tab: BrowserTab) -> List<Text> { tab.texts(css(".round, .score, h2")) }
+
+// Field 7, after round 1's look.
+fn game_at_sliders() -> BrowserTab {
+  tab = start_game()
+  glimpse(tab)
+  tab
+}
+
+fn carry_on_in_new_tab() -> BrowserTab {
+  tab = open_tab("/")
+  tab.click("Carry on")
+  tab
+}
+
+test "two tabs play their own games, and the one that moved last is kept" {
+  (first, second) = (game_at_round_3(), start_game(Field.classic(4242)))
+  third = open_tab("/")
+  expect standing(third) == "Round 1 of 10 · 0 points"
+  count_flower(first, 34, 21)
+  expect first.texts(css(".count, .score")) == ["290 points", "34", "21"]
+  expect standing(third) == "Round 3 of 10 · 290 points"
+  count_flower(second, 13, 21)
+  expect second.texts(css(".count, .score")) == ["100 points", "13", "21"]
+  third.click("Carry on")
+  expect third.texts(css(".count, .score")) == ["100 points", "13", "21"]
+  expect first.texts(css(".round, .score")) == ["Round 3 of 10", "290 points"]
+}
+
+test "Play begins a different game, even on the same field" {
+  (first, second) = (game_at_sliders(), start_game())
+  count_each(second, [(21, 13)])
+  count_flower(second, 19, 11)
+  expect position(first) == ["Round 1 of 10", "0 points", "How many arms?"]
+  estimate(first, 10, 10)
+  expect position(second) == ["Round 2 of 10", "200 points", "Exactly right!"]
+  expect standing(open_tab("/")) == "Round 1 of 10 · 24 points"
+}
+
+test "a tab catches up with its own game, and plays on from there" {
+  (first, second) = (game_at_sliders(), carry_on_in_new_tab())
+  estimate(second, 10, 10)
+  second.click("Skip")
+  for (left, right) in [(19, 11), (34, 21)] {
+    second.click("Next round")
+    count_flower(second, left, right)
+  }
+
+  expect position(first) == ["Round 3 of 10", "224 points", "Exactly right!"]
+  expect first.screen().lines()[1..] == second.screen().lines()[1..]
+  first.click("Next round")
+  expect position(second) == ["Round 4 of 10", "224 points", "Keep your eye on the ring"]
+}
+
+test "a page that hasn't heard of later moves takes none from its old place" {
+  first = game_at_sliders()
+  button = each("Count the arms", look_again)
+  later = open_tab("/", browser: "elsewhere")
+  store_game(later, stored_game(first))
+  later.click("Carry on")
+  estimate(later, 10, 10)
+  later.click("Skip")
+  later.click("Next round")
+  count_flower(later, 19, 11)
+  kept_game = stored_game(later)
+  store_game(first, kept_game, is_heard: false)
+  first.click(button)
+  expect position(first) == ["Round 2 of 10", "124 points", "Exactly right!"]
+  expect stored_game(first) == kept_game
+}
+
+test "a look that one tab takes is spent in the other, and isn't cut short by it" {
+  (first, second) = (start_game(), carry_on_in_new_tab())
+  for (looker, other, button) in [(first, second, "Open the flower"), (second, first, look_again)] {
+    looker.show()
+    looker.click(button)
+    wait(5900ms)
+    expect looker.is_visible(css(".seeds")) and not other.is_visible(css(".seeds"))
+    wait(1s)
+    expect other.is_enabled(look_again) == (button != look_again)
+  }
+}
+
+test "a tab that catches up leaves its coloring and its guess behind" {
+  (first, second) = (game_at_sliders(), carry_on_in_new_tab())
+  estimate(first, 21, 13)
+  second.click("Next round")
+  second.click("Open the flower")
+  expect first.texts(css(".guess")) == ["10", "10"]
+  estimate(first, 19, 11)
+  first.click("Skip")
+  wait(10s)
+  expect first.texts(css(".score, .count")) == ["200 points", "19", "11"]
+}
+
+test "a tab whose move couldn't be stored still catches up" {
+  (first, second) = (start_game(), carry_on_in_new_tab())
+  first.set_storage_full(true)
+  glimpse(first)
+  first.set_storage_full(false)
+  count_flower(second, 21, 13)
+  expect position(first) == ["Round 1 of 10", "100 points", "Exactly right!"]
+}
+
+test "a page plays on if the kept game is gone, is behind it, or couldn't have been played" {
+  tab = game_at_sliders()
+  at_sliders = stored_game(tab)
+  estimate(tab, 21, 13)
+  tab.click("Skip")
+  at_result = stored_game(tab)
+  impossible = at_result.replace("]}]", `]},{"picked":0}]`)
+  expect impossible != at_result
+  store_game(tab, each("null", "daisy", at_sliders, impossible))
+  tab.click("Next round")
+  expect standing(open_tab("/")) == "Round 2 of 10 · 100 points"
+}
+
+test "if two pages came to answer a round differently, the kept answer stands" {
+  tab = game_at_sliders()
+  estimate(tab, 21, 13)
+  at_result = stored_game(tab)
+  tab.click("Skip")
+  tab.click("Next round")
+  store_game(tab, at_result.replace("[21,13,", "[10,10,"))
+  expect position(tab) == ["Round 1 of 10", "24 points", "That one fooled you"]
+}
+
+// A game at its first result, as it was stored before games had ids.
+fn game_with_no_id(number: Int, left: Int) -> Text {
+  game_text(Field.classic(number), [:counted(left, 13, false)])
+}
+
+test "a game with no id is caught up with too, and isn't taken for another that has none" {
+  first = open_tab("/")
+  store_game(first, game_with_no_id(7, 21))
+  first.click("Carry on")
+  second = carry_on_in_new_tab()
+  second.click("Next round")
+  expect position(first) == ["Round 2 of 10", "100 points", "Keep your eye on the ring"]
+  store_game(first, each(game_with_no_id(7, 20), game_with_no_id(8, 21)))
+  expect position(first) == ["Round 2 of 10", "100 points", "Keep your eye on the ring"]
+}
+
+test "a timer that runs out in one tab doesn't take back an answer from another" {
+  first = start_game()
+  first.click("Open the flower")
+  second = open_tab("/")
+  second.click("Carry on")
+  estimate(second, 20, 13)
+  first.show()
+  wait(7s)
+  expect position(first) == ["Round 1 of 10", "90 points", "A sharp eye"]
+  expect standing(open_tab("/")) == "Round 1 of 10 · 90 points"
+}
+
+test "a timer that runs out doesn't replace another tab's game" {
+  first = game_at_round_3()
+  first.click("Open the flower")
+  _ = start_game()
+  first.show()
+  wait(7s)
+  expect first.is_visible("How many arms?")
+  expect standing(open_tab("/")) == "Round 1 of 10 · 0 points"
+}
+
+test "closing a flower by hand is a move" {
+  first = game_at_round_3()
+  first.click("Open the flower")
+  wait(1s)
+  _ = start_game()
+  first.click("I’ve seen enough")
+  expect standing(open_tab("/")) == "Round 3 of 10 · 190 points"
+}
+
+test "a first screen that slept through later moves doesn't carry on from before them" {
+  tab = game_at_round_3()
+  later = stored_game(tab)
+  tab.reload()
+  tab.click("Play")
+  tab.reload()
+  is_over = each(false, true)
+  store_game(tab, if is_over { "null" } else { later }, is_heard: false)
+  expect standing(tab) == "Round 1 of 10 · 0 points"
+  tab.click("Carry on")
+  if is_over {
+    expect standing(tab) is none and tab.is_visible("Play")
+  } else {
+    expect tab.texts(css(".round, .score")) == ["Round 3 of 10", "190 points"]
+  }
+}
+
+test "a tab that slept through another's moves still keeps its own" {
+  tab = start_game()
+  tab.click("Open the flower")
+  wait(1s)
+  store_game(tab, "null", is_heard: false)
+  tab.click("I’ve seen enough")
+  reload_and_carry_on(tab)
+  expect tab.is_visible("How many arms?")
+}
+
+// The rest of this file makes moves at random, in three pages.
 type Seat = Int where 0 <= it <= 2
 
 // Most deeds are moves, so that the games get somewhere.
