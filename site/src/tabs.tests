@@ -1,17 +1,19 @@
 // Several pages that share one kept game, and don't always hear of each other's moves.
 import json
 import random
-import test_tabs { BrowserTab, css, open_tab, wait }
+import test_tabs { BrowserTab, css, open_tab, role, wait }
 import ./player {
-  count_each, count_flower, estimate, game_at_round_3, glimpse, look_again, reload_and_carry_on,
-  standing, start_game, start_in,
+  count_all_flowers, count_each, count_flower, estimate, game_at_round_3, glimpse, look_again,
+  pick_flowers, reload_and_carry_on, standing, start_game, start_in,
 }
 import ./rules/deal { Field }
-import ./rules/dealt { field_7 }
+import ./rules/dealt { field_7, wild_7 }
 import ./rules/keeping { KeptGame }
 import ./stored { game_text, store_game, stored_game }
 
 with test_tabs
+
+const lineup_question = "Which one grew at the golden angle?"
 
 // The round, the points and the heading that a page shows.
 fn position(tab: BrowserTab) -> List<Text> { tab.texts(css(".round, .score, h2")) }
@@ -107,6 +109,79 @@ test "a tab that catches up leaves its coloring and its guess behind" {
   first.click("Skip")
   wait(10s)
   expect first.texts(css(".score, .count")) == ["200 points", "19", "11"]
+}
+
+test "a flower with no timer is open in both tabs, until one of them closes it" {
+  first = start_game(is_timed: false)
+  first.click("Open the flower")
+  second = carry_on_in_new_tab()
+  expect second.is_visible(css(".seeds")) and first.is_visible(css(".seeds"))
+  wait(1s)
+  second.click("I’ve seen enough")
+  expect first.is_visible("How many arms?") and first.is_enabled(look_again)
+}
+
+// The open flower's clock has stopped by then, and nothing would start it again.
+test "a flower that has long been open can still be closed, after catching up to a second look" {
+  first = start_game(is_timed: false)
+  first.click("Open the flower")
+  wait(10s)
+  store_game(first, stored_game(first).replace(`"looked_twice":false`, `"looked_twice":true`))
+  first.click("I’ve seen enough")
+  expect first.is_visible("How many arms?") and first.is_disabled(look_again)
+}
+
+test "a regrown head is one tab's own, and goes when that tab catches up" {
+  set_time_limit(120s)
+  first = start_game(wild_7)
+  count_each(first, [(9, 23), (25, 16), (17, 47), (19, 33), (24, 55)])
+  count_flower(first, 13, 60)
+  first.click("At the golden angle")
+  second = carry_on_in_new_tab()
+  expect second.texts(css(".count")) == ["13", "60"] and first.texts(css(".count")) == ["34", "55"]
+  second.click("Next round")
+  expect position(first) == ["Wild · Round 7 of 10", "600 points", lineup_question]
+}
+
+test "an enlarged head outlasts another tab's pick, and goes with its round" {
+  first = start_game()
+  count_all_flowers(first)
+  first.click("Enlarge B")
+  second = carry_on_in_new_tab()
+  second.click("Flower C")
+  expect first.texts(css(".score, dialog h2, dialog .angle"))
+    == ["700 points", "Flower B", "136.55°"]
+  second.click("Next round")
+  expect position(first) == ["Round 8 of 10", "700 points", lineup_question]
+  expect first.count(css("dialog")) == 0
+}
+
+test "a tab that catches up in the greenhouse keeps its flower there, and is offered the new one" {
+  first = start_game()
+  count_flower(first, 21, 13)
+  first.click("Greenhouse")
+  first.click("From the field")
+  first.click(role(:menuitem, "Round 1"))
+  second = carry_on_in_new_tab()
+  second.click("Next round")
+  count_flower(second, 19, 11)
+  expect first.texts(css(".caption strong, .count")) == ["137.508°", "156", "7.3 units", "21", "13"]
+  first.click("From the field")
+  expect first.texts(role(:menuitem)) == ["Round 1", "Round 2"]
+}
+
+test "a tab keeps its last result when another reaches the garden and plays again" {
+  first = start_game()
+  count_all_flowers(first)
+  pick_flowers(first, ["C", "A", "A"])
+  first.click("Flower A")
+  second = carry_on_in_new_tab()
+  second.click("See your garden")
+  second.click("Play a new field")
+  expect first.texts(css(".round, .score")) == ["Round 10 of 10", "900 points"]
+  first.click("See your garden")
+  expect first.texts(css("h2, .points"))
+    == ["Golden eye", "900 of 1000 points · Your best against the timer is 900"]
 }
 
 test "a tab whose move couldn't be stored still catches up" {

@@ -1,7 +1,8 @@
 import test_tabs { BrowserTab, css, wait }
 import ../picture { coordinates, expect_arms, expect_numbers, expect_ring, expect_seeds }
 import ../player {
-  count_flower, estimate, glimpse, look_again, play_perfectly, reload_and_carry_on, start_game,
+  count_flower, estimate, game_at_round_3, glimpse, look_again, play_perfectly, reload_and_carry_on,
+  start_game,
 }
 import ../rules/deal { Field }
 import ../rules/dealt { field_7, flower_in, wild_7 }
@@ -24,6 +25,18 @@ test "each estimate is scored, and gets a fitting word" {
   expect tab.texts(css(".note"))
     == ["You said {left} · +{left_points}", "You said {right} · +{right_points}"]
   expect tab.texts(css(".points")) == ["{left_points + right_points} points"]
+}
+
+test "the word changes at 75 points and at 45" {
+  (left, right, words, points) = each(
+    (32, 19, "A sharp eye", 75),
+    (33, 18, "In the neighborhood", 74),
+    (27, 15, "In the neighborhood", 45),
+    (28, 14, "That one fooled you", 44),
+  )
+  tab = game_at_round_3()
+  count_flower(tab, left, right)
+  expect tab.texts(css("h2, .points")) == [words, "{points} points"]
 }
 
 test "the cost of a second look is explained" {
