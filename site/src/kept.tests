@@ -1,11 +1,12 @@
 import test_tabs { BrowserTab, becomes_true, css, open_tab, wait }
 import ./picture { expect_arms }
 import ./player {
-  count_all_flowers, count_each, count_flower, estimate, field_7_counts, game_at_round_3, glimpse,
-  look_again, pick_flowers, reload_and_carry_on, standing, start_game, start_in,
+  challenge, count_all_flowers, count_each, count_flower, estimate, expect_flower, field_7_counts,
+  game_at_round_3, glimpse, look_again, pick_flowers, play_perfectly, reload_and_carry_on, standing,
+  start_game, start_in,
 }
 import ./rules/deal { Field }
-import ./rules/dealt { field_7, flower_in }
+import ./rules/dealt { field_7, flower_in, wild_7 }
 import ./stored { damaged_games, older_perfect_game, store_game, stored_game }
 
 with test_tabs
@@ -90,8 +91,7 @@ test "a game with no timer carries on with none, and is shared as untimed" {
   pick_flowers(tab, ["C", "A", "A", "B"])
   expect tab.texts(css(".points")) == ["900 of 1000 points"]
   if each(false, true) { tab.click("No timer") }
-  tab.click("Challenge a friend")
-  copied = tab.copied() else ""
+  copied = challenge(tab)
   expect copied.starts_with("I scored 900 with no timer in Spirals in the Sunflower.")
   expect copied.ends_with("?field=7")
 }
@@ -107,6 +107,32 @@ test "a timed game stays timed, though the switch says No timer" {
   expect tab.is_visible(css(".seeds")) and tab.count(css("progress")) == 1
   wait(1ms)
   expect not tab.is_visible(css(".seeds"))
+}
+
+test "a wild game carries on as wild from a classic link" {
+  tab = start_game(wild_7)
+  play_perfectly(tab, wild_7, 1, 2)
+  tab.visit("/?field=7")
+  expect standing(tab) == "Wild · Round 3 of 10 · 200 points"
+  expect not tab.is_checked("Wild")
+  tab.click("Carry on")
+  expect_flower(tab, wild_7, 3)
+}
+
+test "a game that's carried on keeps its kind to its garden, whatever the link and the switch said" {
+  set_time_limit(120s)
+  (link, other_link, field, boast) = each(
+    ("/?wild=7", "/?field=7", wild_7, "I scored 1000 on a wild field"),
+    ("/?field=7", "/?wild=7", field_7, "I scored 1000"),
+  )
+  tab = start_game(field)
+  tab.visit(other_link)
+  tab.click("Carry on")
+  always(() => not tab.is_visible(css("[role=switch]")), () => play_perfectly(tab, field, 1, 9))
+  play_perfectly(tab, field, 10, 10)
+  expect tab.is_checked("Wild") == (field.kind == :wild)
+  copied = challenge(tab)
+  expect copied.starts_with("{boast} in Spirals in the Sunflower.") and copied.ends_with(link)
 }
 
 test "a link to another field replaces nothing until Play is pressed" {
@@ -143,6 +169,20 @@ fn open_with(kept_game: Str) -> BrowserTab {
   store_game(tab, kept_game)
   tab.reload()
   tab
+}
+
+test "a game that was kept before there were wild fields carries on as classic" {
+  tab = open_tab("/")
+  store_game(
+    tab,
+    `{"field":7,"is_timed":true,"answers":[{"counted":[20,13,false]},{"counted":[19,11,false]}],`
+      + `"phase":"waiting","looked_twice":false}`,
+  )
+  tab.visit(each("/", "/?wild=7"))
+  expect standing(tab) == "Round 3 of 10 · 190 points"
+  tab.click("Carry on")
+  count_flower(tab, 10, 10)
+  expect tab.texts(css(".round, .count")) == ["Round 3 of 10", "34", "21"]
 }
 
 test "a game that was kept before there were ids can be carried on" {

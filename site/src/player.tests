@@ -1,7 +1,8 @@
 // Steps that the page tests share.
 import test_tabs { BrowserTab, css, open_blank_tab, wait }
+import ./picture { expect_seeds }
 import ./rules/deal { Field, Round }
-import ./rules/dealt { field_7 }
+import ./rules/dealt { field_7, flower_in }
 
 pub const look_again = "Look again (−10)"
 
@@ -109,4 +110,25 @@ pub fn play_perfectly(tab: BrowserTab, field: Field, first: Round, last: Round) 
 pub fn play_blindly(tab: BrowserTab) {
   count_blindly(tab, 6)
   pick_flowers(tab, ["A", "A", "A", "A"])
+}
+
+// Opens the round's flower, which has to be this field's.
+pub fn expect_flower(tab: BrowserTab, field: Field, round: Int) {
+  marked = flower_in(field, round)
+  kind = if field.kind == :wild { "Wild · " } else { "" }
+  expect tab.texts(css(".round")) == ["{kind}Round {round} of 10"]
+  tab.click("Open the flower")
+  expect_seeds(tab, ".flower", marked.head)
+}
+
+// The text that Challenge a friend copies.
+pub fn challenge(tab: BrowserTab) -> Text {
+  tab.click("Challenge a friend")
+  tab.copied() else panic("the challenge was copied")
+}
+
+// The classic field that the challenge links to. The rest of the link differs between test
+// browsers.
+pub fn shared_field(tab: BrowserTab) -> Int {
+  challenge(tab).cut_text("/?field=").1?.to_int() else panic("it ends with a link")
 }

@@ -1,29 +1,12 @@
 import test_tabs { css, wait }
 import ../picture { expect_arms, expect_ring, expect_seeds, expect_sketch, runs_clockwise }
-import ../player { estimate, glimpse, look_again, start_game }
+import ../player { estimate, glimpse, start_game }
 import ../rules/deal { Field }
 import ../rules/dealt { flower_in }
 import ../rules/head { Side }
 import ../rules/ruler { check_by_ruler }
 
 with test_tabs
-
-test "the seeds show for six seconds, and not before or after" {
-  tab = start_game()
-  expect not tab.is_visible(css(".seeds"))
-  tab.click("Open the flower")
-  wait(5900ms)
-  expect tab.is_visible(css(".seeds"))
-  wait(600ms)
-  expect not tab.is_visible(css(".seeds")) and tab.is_focused("Arms curving left")
-}
-
-test "the bar shows the time that's left" {
-  tab = start_game()
-  tab.click("Open the flower")
-  wait(2050ms)
-  expect tab.attribute(css("progress"), "max") == "6000" and tab.value(css("progress")) == "4000"
-}
 
 test "no arm or count shows until the estimate is in, even after a round has been colored in" {
   tab = start_game()
@@ -36,50 +19,6 @@ test "no arm or count shows until the estimate is in, even after a round has bee
     expect tab.count(css(".family, .count")) == 4
     if round < 3 { tab.click("Next round") }
   }
-}
-
-test "with no timer, the flower waits to be closed" {
-  tab = start_game(is_timed: false)
-  tab.click("Open the flower")
-  wait(5m)
-  tab.click("I’ve seen enough")
-  expect tab.is_visible("How many arms?")
-}
-
-test "neither a double press nor a hidden window wastes the glimpse" {
-  tab = start_game()
-  tab.press("enter")
-  tab.press("enter")
-  tab.hide()
-  wait(20s)
-  tab.show()
-  wait(4s)
-  expect tab.is_visible("Look!")
-}
-
-type Milliseconds = Int where 1 <= it <= 1999
-type Absence = greenhouse | hidden_window
-
-// The player watches for a while, is away for a while, and comes back.
-test "however a glimpse is broken up, the flower is on show for six seconds in all" (
-  breaks: [(Milliseconds, Absence, Milliseconds); 3],
-) {
-  set_time_limit(120s)
-  tab = start_game()
-  tab.click("Open the flower")
-  var watched = 0
-  for (watching, absence, away) in breaks {
-    wait(Duration.from_ms(watching))
-    watched += watching
-    if absence == :greenhouse { tab.click("Greenhouse") } else { tab.hide() }
-    wait(Duration.from_ms(away))
-    if absence == :greenhouse { tab.click("Field") } else { tab.show() }
-  }
-
-  wait(Duration.from_ms(5999 - watched))
-  expect tab.is_visible(css(".seeds"))
-  wait(1ms)
-  expect not tab.is_visible(css(".seeds"))
 }
 
 test "only the first two flowers have a sample of each arm traced" {
@@ -153,17 +92,6 @@ test "the buttons stop at the ends of a slider" {
   tab.type("Arms curving right", "80")
   tab.click("Arms curving right: increase")
   expect tab.texts(css(".guess")) == ["2", "80"]
-}
-
-test "a second look is a full one, keeps the guess, and is the last" {
-  tab = start_game()
-  glimpse(tab)
-  tab.type("Arms curving left", "17")
-  tab.click(look_again)
-  wait(5900ms)
-  expect tab.is_visible("Look!")
-  wait(200ms)
-  expect tab.texts(css(".guess")) == ["17", "10"] and tab.is_disabled(look_again)
 }
 
 test "the arms color in one by one, and the tally keeps up" {

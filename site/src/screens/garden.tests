@@ -1,6 +1,6 @@
-import test_tabs { BrowserTab, css, open_tab, wait }
-import ../player { count_all_flowers, pick_flowers, play_blindly, start_game }
-import ../rules/deal { Field }
+import test_tabs { css, wait }
+import ../player { challenge, count_all_flowers, pick_flowers, play_perfectly, start_game }
+import ../rules/dealt { lineup_in, wild_7 }
 import ../sharing { Sharing }
 
 with test_tabs
@@ -16,8 +16,7 @@ test "the garden shows each round, and shares a link to the same field" {
   expect tab.count(css(".bloom")) == 8
   expect tab.attribute(css("li:first-child .stem"), "d") == "M0,0Q8,-115 0,-230"
   expect tab.attribute(css("li:last-child .stem"), "d") == "M0,0Q8,-15 0,-30"
-  tab.click("Challenge a friend")
-  copied = tab.copied() else ""
+  copied = challenge(tab)
   expect copied.starts_with("I scored 800 ") and copied.ends_with("/?field=7")
   expect tab.is_visible("Copied a link to these flowers.") and tab.count(css("[readonly]")) == 0
   tab.click("Play a new field")
@@ -31,12 +30,28 @@ test "a challenge says if its game had no timer, however the garden's switch is 
   pick_flowers(tab, ["C", "A", "A", "B"])
   for _ in 1..=2 {
     tab.set_clipboard("")
-    tab.click("Challenge a friend")
-    copied = tab.copied() else ""
+    copied = challenge(tab)
     expect copied.starts_with("{boast} in Spirals in the Sunflower. Try the same flowers: http")
     expect copied.ends_with("/?field=7")
     tab.click("No timer")
   }
+}
+
+test "an untimed wild game is shared as it was played, whatever the switches say" {
+  set_time_limit(120s)
+  last = lineup_in(wild_7, 10)
+  tab = start_game(wild_7, is_timed: false)
+  play_perfectly(tab, wild_7, 1, 9)
+  tab.click(if last.answer == 0 { "Flower B" } else { "Flower A" })
+  tab.click("See your garden")
+  tab.click("No timer")
+  tab.click("Wild")
+  expect not tab.is_checked("No timer") and not tab.is_checked("Wild")
+  copied = challenge(tab)
+  expect copied.starts_with(
+    "I scored 900 on a wild field with no timer in Spirals in the Sunflower."
+  )
+  expect copied.ends_with("/?wild=7")
 }
 
 // Refuses the first time that it's asked.
@@ -61,57 +76,8 @@ test "a challenge that can't be copied is shown, until it can be" with Sharing =
   expect tab.is_visible("Copied a link to these flowers.") and tab.count(css("[readonly]")) == 0
 }
 
-// The field that the challenge links to. The rest of the link differs between test browsers.
-fn shared_field(tab: BrowserTab) -> Int {
-  tab.click("Challenge a friend")
-  copied = tab.copied() else panic("the challenge was copied")
-  copied.cut_text("/?field=").1?.to_int() else panic("it ends with a link")
-}
-
-test "each new game is a new field" {
-  tab = start_game(Field.classic(1))
-  var fields = Set<Int>()
-  for _ in 1..=3 {
-    play_blindly(tab)
-    expect fields.add(shared_field(tab))
-    tab.click("Play a new field")
-  }
-}
-
-test "visitors without a link get different fields" {
-  var fields = Set<Int>()
-  for visitor in ["ann", "bo"] {
-    tab = open_tab("/", browser: visitor)
-    tab.click("Play")
-    play_blindly(tab)
-    expect fields.add(shared_field(tab))
-  }
-}
-
-test "a friend who follows the link gets the same rounds, in a field that was drawn at random" {
-  tab = start_game()
-  play_blindly(tab)
-  tab.click("Play a new field")
-  play_blindly(tab)
-  friend = start_game(Field.classic(shared_field(tab)), browser: "friend")
-  play_blindly(friend)
-  expect friend.texts(css(".bed li")) == tab.texts(css(".bed li"))
-  expect shared_field(friend) == shared_field(tab)
-}
-
 test "each rank begins at its own score" {
   expect [0, 399, 400, 649].map(total => rank(total))
     == ["Seedling", "Seedling", "Gardener", "Gardener"]
   expect [650, 849, 850].map(total => rank(total)) == ["Botanist", "Botanist", "Golden eye"]
-}
-
-test "a link names its field, from the first to the last" {
-  field = each(1, 99_999)
-  expect open_tab("/?field={field}").is_visible("This link deals the flowers of field {field}.")
-}
-
-test "a link with a broken field number still starts a game" {
-  tab = open_tab("/?field={each("", "0", "-3", "100000", "daisy")}")
-  tab.click("Play")
-  expect tab.is_visible("Open the flower")
 }

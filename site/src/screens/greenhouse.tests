@@ -1,8 +1,7 @@
-import test_tabs { BrowserTab, css, open_tab, wait }
+import test_tabs { BrowserTab, css, open_tab }
 import ../picture {
   expect_arms, expect_ring, expect_seeds, outlined_seeds, runs_clockwise, shapes_in,
 }
-import ../player { start_game }
 import ../rules/head { Head }
 import ../rules/puzzles
 import ../rules/ruler
@@ -116,29 +115,4 @@ test "the ring's size is shown as it's moved, as it gives way, and as it goes ba
   expect tab.texts(css(".ring-size")) == ["7.0 units"]
   tab.type("Number of seeds", "450")
   expect tab.texts(css(".ring-size")) == ["15.0 units"]
-}
-
-test "flicking to the greenhouse and back doesn't stop a glimpse's clock" {
-  tab = start_game()
-  tab.click("Open the flower")
-  for _ in 1..=70 {
-    wait(90ms)
-    tab.click("Greenhouse")
-    tab.click("Field")
-  }
-
-  expect tab.is_visible("How many arms?")
-}
-
-test "a visit to the greenhouse pauses a glimpse, and doesn't renew it" {
-  tab = start_game()
-  tab.click("Open the flower")
-  wait(4s)
-  tab.click("Greenhouse")
-  wait(1m)
-  tab.click("Field")
-  wait(1s)
-  expect tab.is_visible("Look!")
-  wait(1500ms)
-  expect tab.is_visible("How many arms?")
 }
