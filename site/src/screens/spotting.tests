@@ -5,6 +5,7 @@ import ../player {
   count_all_flowers, count_blindly, count_each, count_flower, play_perfectly, start_game, start_in,
 }
 import ../rules/dealt { field_7, lineup_in }
+import ../rules/deal { Round }
 import ../rules/ruler
 import ../windows { is_in_window }
 
@@ -112,79 +113,72 @@ test "on a phone, a head is enlarged by touch or by keyboard, and put back witho
   expect tab.texts(css(".points, .score")) == ["100 points", "100 points"]
 }
 
-test "in a window of any shape, an enlarged head is no smaller than a counting flower, and in view" {
-  set_time_limit(120s)
-  tab = open_blank_tab()
-  reach_last_count(tab)
-  var counting_widths = Map<(Int, Int), F64>()
+// Windows to enlarge a head in, and the lineup that it's from.
+data Trial { windows: List<(Int, Int)>, round: Round, letter: Text = "A", is_picked: Bool }
+
+fn trials() -> List<Trial> {
+  // These are on both sides of the breaks at 50rem across and 34rem down.
+  var grid = List<(Int, Int)>()
   for width in [320, 550, 800, 810, 1280] {
-    for height in [180, 330, 550, 800] {
-      tab.resize(width, height)
-      counting_widths[(width, height)] = tab.bounding_box(css(".disk")).width
-    }
+    for height in [180, 330, 550, 800] { grid.push((width, height)) }
   }
 
-  tab.click("Next round")
-  for (width, height), counting_width in counting_widths {
-    tab.resize(width, height)
-    tab.click("Enlarge C")
-    wait(600ms)
-    disk = tab.bounding_box(css("dialog .disk"))
-    expect disk.width >= counting_width - 0.01
-    expect is_in_window(disk, width, height)
+  var all: List<Trial> = [Trial { windows: grid, round: 7, letter: "C", is_picked: false }]
 
-    // The second press may land on a head, and mustn't pick it.
-    tab.double_click("Put it back")
-    expect tab.count(css("dialog, .chosen")) == 0
-  }
-}
-
-// Enlarges A and puts it back, and returns how wide its disk was.
-fn expect_enlarged(tab: BrowserTab, width: Int, height: Int) -> F64 {
-  tab.resize(width, height)
-  in_lineup = tab.bounding_box(css(".suspect:first-child .disk"))
-  tab.click("Enlarge A")
-  wait(600ms)
-  (flower, disk) = (tab.bounding_box(css("dialog .flower")), tab.bounding_box(css("dialog .disk")))
-  expect disk.width >= 1.2 * in_lineup.width
-  expect is_in_window(flower, width, height)
-  expect not tab.overflows_horizontally(css("dialog"))
-  tab.press("escape")
-  disk.width
-}
-
-test "Enlarge makes a flower a fifth wider or more, in lineups of three and four, picked or not" {
-  set_time_limit(120s)
-  (round, tab) = (each(7, 10), start_game())
-  tab.set_frame_rate(4)
-  play_perfectly(tab, field_7, 1, round - 1)
-  if each(false, true) { tab.click("Flower B") }
-  for (width, height) in [
+  // In the first five of these, a lineup's head is already about as large as a counting flower.
+  tight: List<(Int, Int)> = [
     (800, 600), (683, 650), (768, 730), (640, 600), (667, 375), (390, 664), (1280, 800),
-  ] {
-    _ = expect_enlarged(tab, width, height)
+  ]
+  for round in [7, 10] {
+    for is_picked in [false, true] { all.push(Trial { windows: tight, round, is_picked }) }
   }
+
+  // A lineup of three has the largest heads, and a pick gives an enlarged one the most words.
+  for seed in 1..=4 {
+    all.push(Trial { windows: random_windows(seed), round: 7, is_picked: true })
+  }
+
+  all
 }
 
-// Half of the windows are small, since that's where the layouts change.
-test "in any window, an enlarged flower fits, and outgrows the lineup's and a counting flower" {
-  set_time_limit(120s)
-  var chance = random.new(each(1..=4)), counting_widths = Map<(Int, Int), F64>()
-  tab = open_blank_tab()
-  tab.set_frame_rate(4)
-  reach_last_count(tab)
+// Half of these are small, since that's where the layouts change.
+fn random_windows(seed: Int) -> List<(Int, Int)> {
+  var chance = random.new(seed), windows = List<(Int, Int)>()
   for at in 0..24 {
     reach = if at % 2 == 0 { 600 } else { 2400 }
-    (width, height) = (320 + chance.below(reach), 180 + chance.below(reach))
+    windows.push((320 + chance.below(reach), 180 + chance.below(reach)))
+  }
+
+  windows
+}
+
+test "in any window, an enlarged flower fits, and outgrows the lineup's and a counting flower" {
+  set_time_limit(120s)
+  (trial, tab) = (each(trials()), open_blank_tab())
+  tab.set_frame_rate(4)
+  reach_last_count(tab)
+  var counting_widths = Map<(Int, Int), F64>()
+  for (width, height) in trial.windows {
     tab.resize(width, height)
     counting_widths[(width, height)] = tab.bounding_box(css(".disk")).width
   }
 
-  // A lineup of three has the largest heads, and a pick gives an enlarged one the most words.
   tab.click("Next round")
-  tab.click("Flower B")
+  play_perfectly(tab, field_7, 7, trial.round - 1)
+  if trial.is_picked { tab.click("Flower B") }
   for (width, height), counting_width in counting_widths {
-    expect expect_enlarged(tab, width, height) >= counting_width - 0.01
+    tab.resize(width, height)
+    in_lineup = tab.bounding_box(css(".suspect:first-child .disk"))
+    tab.click("Enlarge {trial.letter}")
+    wait(600ms)
+    disk = tab.bounding_box(css("dialog .disk"))
+    expect disk.width >= 1.2 * in_lineup.width and disk.width >= counting_width - 0.01
+    expect is_in_window(tab.bounding_box(css("dialog .flower")), width, height)
+    expect is_in_window(disk, width, height) and not tab.overflows_horizontally(css("dialog"))
+
+    // The second press may land on a head, and mustn't pick it.
+    if trial.is_picked { tab.press("escape") } else { tab.double_click("Put it back") }
+    expect tab.count(css("dialog")) == 0 and tab.is_visible(css(".chosen")) == trial.is_picked
   }
 }
 
