@@ -3,6 +3,8 @@ import storage
 import ./rules/deal { Kind }
 import ./rules/game { Game, Total }
 
+// Each key is written out in its own call, so that `stet check` notices if one is lost.
+//
 // In other areas, a browser that's killed can lose its last minute of scores.
 live lasting_classic = storage.slot<Total>("lasting-best-score", 0, area: :unsent)
 live lasting_wild = storage.slot<Total>("lasting-best-wild-score", 0, area: :unsent)
@@ -12,23 +14,31 @@ live lasting_wild = storage.slot<Total>("lasting-best-wild-score", 0, area: :uns
 live older_classic = storage.slot<Total>("best-score", 0, shows_notice: false)
 live older_wild = storage.slot<Total>("best-wild-score", 0, shows_notice: false)
 
+live classic_best = kept_twice(@lasting_classic, @older_classic)
+live wild_best = kept_twice(@lasting_wild, @older_wild)
+
+// One best score in two slots. The higher of them stands, and both are written.
+helper kept_twice(lasting: storage.slot<Total>, older: storage.slot<Total>) {
+  pub live value: Total = max(lasting.value, older.value)
+
+  pub fn raise_to(total: Total) {
+    highest = max(total, @value)
+    lasting.change(best => best = max(best, highest))
+    older.change(best => best = max(best, highest))
+  }
+}
+
 pub fn score(kind: Kind) -> Total {
   match kind {
-    :classic => max(@lasting_classic.value, @older_classic.value)
-    :wild => max(@lasting_wild.value, @older_wild.value)
+    :classic => @classic_best.value
+    :wild => @wild_best.value
   }
 }
 
 pub fn record(game: Game) {
-  highest = max(game.timed_score() else return, score(game.field.kind))
+  total = game.timed_score() else return
   match game.field.kind {
-    :classic => {
-      @lasting_classic.change(best => best = max(best, highest))
-      @older_classic.change(best => best = max(best, highest))
-    }
-    :wild => {
-      @lasting_wild.change(best => best = max(best, highest))
-      @older_wild.change(best => best = max(best, highest))
-    }
+    :classic => @classic_best.raise_to(total)
+    :wild => @wild_best.raise_to(total)
   }
 }
