@@ -1,32 +1,23 @@
 // The game that's being played, and the clocks that pace it.
-import page
 import storage
 import ./best
 import ./drawing/lighting { Lighting }
+import ./glimpse_clock
 import ./kept
-import ./links
+import ./next_game
 import ./rules/catching_up
-import ./rules/deal { Field, Kind, highest_guess, last_field, lowest_guess }
+import ./rules/deal { Field, highest_guess, lowest_guess }
 import ./rules/game { Game }
 import ./rules/head { Side }
 import ./rules/keeping
 import ./rules/puzzles { MarkedHead }
 import ./rules/spirals { Counts }
 
-pub const glimpse_time = 6s
-
 const first_guess = Counts { left: 10, right: 10 }
-const tick = 100ms
 const reaction_time = 500ms
 
-// A flower can't be closed sooner than this, so that a double press doesn't waste a glimpse.
-const shortest_glimpse = 500ms
-
 pub var current: Game? = none
-pub var is_next_game_timed = true
-pub var next_kind = links.linked_field()?.kind else Kind.classic
 pub var guess = first_guess
-pub var looked_for = 0s
 pub var lit = Lighting {}
 
 // This is on show in place of the head that was asked. It's no part of the game, and isn't kept.
@@ -34,12 +25,8 @@ pub var regrown: MarkedHead? = none
 
 live _other_pages = storage.watch(kept.key, on.outside_change: catch_up())
 
-pub fn set_timed(timed: Bool) { @is_next_game_timed = timed }
-
-pub fn set_next_kind(kind: Kind) { @next_kind = kind }
-
 pub fn start(field: Field?) {
-  game = Game(field else new_field(), @is_next_game_timed, id: page.uuid())
+  game = next_game.on_field(field else next_game.draw_field(@current?.field))
   kept.save(game)
   @current = game
   @guess = first_guess
@@ -52,7 +39,7 @@ pub fn carry_on() {
 
 fn take_up(game: Game) {
   @current = game
-  @next_kind = game.field.kind
+  next_game.set_kind(game.field.kind)
   @guess = first_guess
   @regrown = none
   color_in.stop()
@@ -80,41 +67,22 @@ fn make_move(move: fn(edit Game)) -> ignorable Bool {
   true
 }
 
-// Any field of the chosen kind but the one that has just been played.
-fn new_field() -> Field {
-  number = if @current?.field is some(played) and played.kind == @next_kind {
-    deal.field_after(played.number, 1 + Random.below(last_field - 1))
-  } else {
-    1 + Random.below(last_field)
-  }
-
-  Field { kind: @next_kind, number }
-}
-
 pub fn open_flower() {
-  if make_move(playing => playing.open_flower()) { @looked_for = 0s }
+  if make_move(playing => playing.open_flower()) { glimpse_clock.wind_back() }
 }
 
 pub fn close_flower() {
-  if @looked_for < shortest_glimpse { return }
+  if glimpse_clock.has_just_begun { return }
   make_move(playing => playing.close_flower())
 }
 
-// The open flower runs this, so a glimpse is only used up while it can be seen. It goes by the
-// clock, since a tick can come late or be cut short.
+// The open flower runs this, so a glimpse is only used up while it can be seen.
 pub fn time_glimpse() {
-  began = Clock.monotonic() - @looked_for
-  on_exit(() => read_clock(began))
-  while @looked_for < glimpse_time {
-    await sleep(min(tick, glimpse_time - @looked_for))
-    read_clock(began)
-  }
+  await glimpse_clock.run_down()
 
   // This isn't the player's move, so it mustn't replace a game that another tab has kept since.
   if edit @current is some(playing) and playing.is_timed { playing.close_flower() }
 }
-
-fn read_clock(began: MonotonicTime) { @looked_for = min(Clock.monotonic() - began, glimpse_time) }
 
 pub fn set_guess(side: Side, arms: Int) {
   allowed = arms.clamp(lowest_guess, highest_guess)

@@ -4,6 +4,7 @@ import ../drawing/bud { Bud, Sketch }
 import ../drawing/flower { Flower, Seeds }
 import ../drawing/overlays { MarkedRing, SampleArms, Spirals }
 import ../drawing/seed_shapes
+import ../glimpse_clock
 import ../play
 import ../rules/deal { highest_guess, lowest_guess }
 import ../rules/game { Game, Phase }
@@ -80,7 +81,7 @@ view Waiting(has_samples: Bool, is_timed: Bool) {
   <p>
     "Judge how many arms cross it each way. "
     if is_timed {
-      "The flower stays open for {play.glimpse_time.ms() / 1000} seconds."
+      "The flower stays open for {glimpse_clock.limit.ms() / 1000} seconds."
     } else {
       "The flower stays open until you close it."
     }
@@ -107,8 +108,8 @@ view Glimpsing(is_timed: Bool) {
   if is_timed {
     <progress
       aria-label="Time left"
-      max={play.glimpse_time.ms()}
-      value={(play.glimpse_time - play.looked_for).ms()}
+      max={glimpse_clock.limit.ms()}
+      value={glimpse_clock.time_left.ms()}
     ></progress>
   }
   <button autofocus on.click={play.close_flower()}>"I’ve seen enough"</button>

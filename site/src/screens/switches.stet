@@ -1,5 +1,5 @@
 // These set up the next game. One that has begun keeps its own settings.
-import ../play
+import ../next_game
 
 pub view Switches() {
   <div class="switches">
@@ -7,8 +7,8 @@ pub view Switches() {
       <input
         type="checkbox"
         role="switch"
-        checked={not play.is_next_game_timed}
-        on.change={play.set_timed(not checked)}
+        checked={not next_game.is_timed}
+        on.change={next_game.set_timed(not checked)}
       />
       "No timer"
     </label>
@@ -17,8 +17,8 @@ pub view Switches() {
         type="checkbox"
         role="switch"
         aria-describedby="wild-meaning"
-        checked={play.next_kind == :wild}
-        on.change={play.set_next_kind(if checked { :wild } else { :classic })}
+        checked={next_game.kind == :wild}
+        on.change={next_game.set_kind(if checked { :wild } else { :classic })}
       />
       "Wild"
     </label>

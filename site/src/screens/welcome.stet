@@ -5,6 +5,7 @@ import ../drawing/overlays { Spirals }
 import ../drawing/seed_shapes
 import ../kept
 import ../links
+import ../next_game
 import ../play
 import ../rules/deal { Field }
 import ../rules/head { Head, golden_angle }
@@ -19,7 +20,7 @@ const example =
 // The link's field, unless the Wild switch is set against it.
 fn invited_field() -> Field? {
   field = try links.linked_field()
-  if field.kind == play.next_kind { field } else { none }
+  if field.kind == next_game.kind { field } else { none }
 }
 
 pub view Welcome() {
