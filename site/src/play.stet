@@ -1,27 +1,22 @@
 // The game that's being played, and the clocks that pace it.
 import storage
 import ./best
-import ./drawing/lighting { Lighting }
+import ./coloring
 import ./glimpse_clock
 import ./kept
 import ./next_game
+import ./on_show
 import ./rules/catching_up
 import ./rules/deal { Field, highest_guess, lowest_guess }
 import ./rules/game { Game }
 import ./rules/head { Side }
 import ./rules/keeping
-import ./rules/puzzles { MarkedHead }
 import ./rules/spirals { Counts }
 
 const first_guess = Counts { left: 10, right: 10 }
-const reaction_time = 500ms
 
 pub var current: Game? = none
 pub var guess = first_guess
-pub var lit = Lighting {}
-
-// This is on show in place of the head that was asked. It's no part of the game, and isn't kept.
-pub var regrown: MarkedHead? = none
 
 live _other_pages = storage.watch(kept.key, on.outside_change: catch_up())
 
@@ -41,9 +36,9 @@ fn take_up(game: Game) {
   @current = game
   next_game.set_kind(game.field.kind)
   @guess = first_guess
-  @regrown = none
-  color_in.stop()
-  if game.outcome() is some(:counted(marked, _, _)) { show_arms(marked.answer, none) }
+  on_show.put_back()
+  coloring.clear()
+  if game.outcome() is some(:counted(marked, _, _)) { coloring.show_arms(marked.answer, none) }
 
   // A browser that was killed may have kept the last answer, and lost the best score that it set.
   best.record(game)
@@ -95,37 +90,7 @@ pub fn set_guess(side: Side, arms: Int) {
 pub fn submit_guess() {
   counts = @guess
   if not make_move(playing => playing.estimate(counts)) { return }
-  if @current?.outcome() is some(:counted(marked, _, _)) { color_in(marked.answer) }
-}
-
-pub action color_in(answer: Counts) {
-  restart if running
-
-  for (step, hold) in lighting.steps(answer) {
-    @lit = step
-    await sleep(hold)
-  }
-
-  @lit.focus = none
-  hold_result()
-}
-
-// While this runs, a press was probably meant for Skip, which has just gone.
-pub action hold_result() {
-  restart if running
-
-  await sleep(reaction_time)
-}
-
-pub fn show_arms(answer: Counts, focus: Side?) {
-  color_in.stop()
-  @lit = lighting.complete(answer, focus)
-}
-
-// Regrows a near miss at the golden angle, or goes back to it.
-pub fn swap_heads(asked: MarkedHead) {
-  @regrown = if @regrown is none { @current?.regrown() } else { none }
-  show_arms(@regrown?.answer else asked.answer, @lit.focus)
+  if @current?.outcome() is some(:counted(marked, _, _)) { coloring.color_in(marked.answer) }
 }
 
 pub fn choose(choice: Size) {
@@ -136,8 +101,8 @@ pub fn choose(choice: Size) {
 }
 
 pub fn advance() {
-  if hold_result.running { return }
+  if coloring.has_just_ended { return }
   make_move(playing => playing.advance())
-  @regrown = none
+  on_show.put_back()
   @guess = first_guess
 }

@@ -1,10 +1,12 @@
 // A round in which the player glimpses a head, and estimates its arms.
 import tab
+import ../coloring
 import ../drawing/bud { Bud, Sketch }
 import ../drawing/flower { Flower, Seeds }
 import ../drawing/overlays { MarkedRing, SampleArms, Spirals }
 import ../drawing/seed_shapes
 import ../glimpse_clock
+import ../on_show
 import ../play
 import ../rules/deal { highest_guess, lowest_guess }
 import ../rules/game { Game, Phase }
@@ -26,21 +28,20 @@ table flower_label(phase: Phase, is_regrown: Bool) -> Str {
 }
 
 pub view Counting(playing: Game, marked: MarkedHead) {
-  live shown = play.regrown else marked
+  live shown = on_show.head_for(marked)
   live outlines = seed_shapes.outlines(@shown.head)
   live phase = playing.phase
-  live is_regrown = play.regrown is not none
   has_samples = playing.round <= rounds_with_samples
 
   // In a small window, reaching the button that opens the flower scrolls the flower away.
   task show_flower {
-    restart on @phase, @is_regrown
+    restart on @phase, on_show.is_regrown
 
     if @phase is :glimpsing | :revealed { Window.scroll_into_view("flower") }
   }
 
   <div class="scene">
-    <Flower id="flower" head={marked.head} label={flower_label(playing.phase, @is_regrown)}>
+    <Flower id="flower" head={marked.head} label={flower_label(playing.phase, on_show.is_regrown)}>
       <Bud is_shut={playing.phase is :waiting | :answering}>
         <Seeds head={@shown.head} outlines={@outlines}/>
         if has_samples and playing.phase == :glimpsing { <SampleArms marked={marked}/> }
@@ -49,7 +50,7 @@ pub view Counting(playing: Game, marked: MarkedHead) {
         <Sketch head={marked.head} ring={marked.ring} guess={play.guess}/>
       }
       if playing.phase == :revealed {
-        <Spirals marked={@shown} outlines={@outlines} lit={play.lit}/>
+        <Spirals marked={@shown} outlines={@outlines} lit={coloring.lit}/>
       } else {
         <MarkedRing head={marked.head} ring={marked.ring}/>
       }

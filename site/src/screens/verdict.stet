@@ -1,5 +1,7 @@
 // What the player is told after estimating.
 import browser
+import ../coloring
+import ../on_show
 import ../play
 import ../rules/game { Game }
 import ../rules/head { Angle, Head, Side, degrees, golden_angle }
@@ -17,9 +19,9 @@ pub view Verdict(
   looked_twice: Bool,
   points: Int,
 ) {
-  live is_counting = play.color_in.running
-  live is_regrown = play.regrown is not none
-  live can_regrow = playing.regrown() is not none
+  live is_counting = coloring.is_under_way
+  live is_regrown = on_show.is_regrown
+  live golden = playing.regrown()
 
   <h2 aria-live="polite">
     if @is_counting {
@@ -30,7 +32,7 @@ pub view Verdict(
       {headline(guess, marked.answer)}
     }
   </h2>
-  <Tally lit={play.lit}>
+  <Tally lit={coloring.lit}>
     view note(side) {
       if @is_regrown {
         "on the golden head"
@@ -43,12 +45,9 @@ pub view Verdict(
     }
   </Tally>
   if @is_counting {
-    <button autofocus on.click={play.show_arms(marked.answer, none)}>"Skip"</button>
+    <button autofocus on.click={on_show.show_arms(marked, none)}>"Skip"</button>
   } else {
-    <ArmChooser
-      focus={play.lit.focus}
-      on.choose={play.show_arms(play.regrown?.answer else marked.answer, value)}
-    />
+    <ArmChooser focus={coloring.lit.focus} on.choose={on_show.show_arms(marked, value)}/>
     if @is_regrown {
       <p class="regrown">"Regrown at {exactly(golden_angle)}"</p>
       <p class="lesson">"You didn’t count this one. Press again to go back."</p>
@@ -61,14 +60,14 @@ pub view Verdict(
       </p>
       <p class="lesson">
         if playing.field.kind == :wild {
-          {wild_lesson(marked.head, @can_regrow)}
+          {wild_lesson(marked.head, @golden is not none)}
         } else {
           {lesson(marked)}
         }
       </p>
     }
-    if @can_regrow {
-      <button aria-pressed={@is_regrown} on.click={play.swap_heads(marked)}>
+    if @golden is some(golden) {
+      <button aria-pressed={@is_regrown} on.click={on_show.swap(marked, golden)}>
         "At the golden angle"
       </button>
     }
@@ -82,7 +81,7 @@ view NextRound() {
   <button
     class="primary"
     on.mount={element.focus(prevent_scroll: true)}
-    on.keydown.space={if play.hold_result.running { event.prevent_default() }}
+    on.keydown.space={if coloring.has_just_ended { event.prevent_default() }}
     on.click={play.advance()}
   >
     "Next round"

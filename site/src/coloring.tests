@@ -1,10 +1,10 @@
 // The moment when a flower's coloring ends, and its result takes Skip's place.
 import test_tabs { BoundingBox, BrowserTab, becomes_true, css, open_blank_tab, open_tab, wait }
-import ../player { estimate, glimpse, reload_and_carry_on, start_in }
-import ../rules/dealt { field_7, wild_7 }
-import ../rules/keeping { Answer }
-import ../stored { game_text, store_game }
-import ../windows { is_in_window, scene_heights, scene_widths }
+import ./player { estimate, glimpse, reload_and_carry_on, start_in }
+import ./rules/dealt { field_7, wild_7 }
+import ./rules/keeping { Answer }
+import ./stored { game_text, store_game }
+import ./windows { is_in_window, scene_heights, scene_widths }
 
 with test_tabs
 
