@@ -3,6 +3,7 @@ import json
 import page
 import storage
 import widgets/toasts
+import ./rules/catching_up
 import ./rules/game { Game }
 import ./rules/keeping { KeptGame }
 
@@ -19,8 +20,13 @@ pub fn load() -> Game? { keeping.resume(try @slot.value) }
 // A tab that was frozen may not have heard of the latest moves.
 pub fn refresh() { @slot.read_again() }
 
-// This goes round the slot, which stops taking other tabs' moves once a save of its own has failed.
-pub fn newest() -> KeptGame? { json.try_decode<KeptGame>(try Storage.get(area, key)) }
+// The kept game, if it's this one and has a move that this one lacks.
+pub fn ahead_of(own: Game) -> Game? {
+  // This goes round the slot, which stops taking other tabs' moves once a save of its own has
+  // failed.
+  newest = try json.try_decode<KeptGame>(try Storage.get(area, key))
+  if catching_up.is_needed(own, newest) { keeping.resume(newest) } else { none }
+}
 
 pub fn save(game: Game) {
   @slot.set(keeping.keep(game))

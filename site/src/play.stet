@@ -1,4 +1,4 @@
-// The game that's being played, and the clocks that pace it.
+// The game that's being played, and the player's moves in it.
 import storage
 import ./best
 import ./coloring
@@ -6,11 +6,9 @@ import ./glimpse_clock
 import ./kept
 import ./next_game
 import ./on_show
-import ./rules/catching_up
 import ./rules/deal { Field, highest_guess, lowest_guess }
 import ./rules/game { Game }
 import ./rules/head { Side }
-import ./rules/keeping
 import ./rules/spirals { Counts }
 
 const first_guess = Counts { left: 10, right: 10 }
@@ -23,8 +21,7 @@ live _other_pages = storage.watch(kept.key, on.outside_change: catch_up())
 pub fn start(field: Field?) {
   game = next_game.on_field(field else next_game.draw_field(@current?.field))
   kept.save(game)
-  @current = game
-  @guess = first_guess
+  take_up(game)
 }
 
 pub fn carry_on() {
@@ -32,33 +29,45 @@ pub fn carry_on() {
   if kept.load() is some(game) { take_up(game) }
 }
 
-fn take_up(game: Game) {
-  @current = game
-  next_game.set_kind(game.field.kind)
-  @guess = first_guess
-  on_show.put_back()
-  coloring.clear()
-  if game.outcome() is some(:counted(marked, _, _)) { coloring.show_arms(marked.answer, none) }
-
-  // A browser that was killed may have kept the last answer, and lost the best score that it set.
-  best.record(game)
-}
-
 // Takes up this page's game where another page has left it. Returns false if there was no need.
 fn catch_up() -> ignorable Bool {
   own = @current else return false
-  newest = kept.newest() else return false
-  if not catching_up.is_needed(own, newest) { return false }
-  take_up(keeping.resume(newest) else return false)
+  take_up(kept.ahead_of(own) else return false)
   true
+}
+
+fn take_up(game: Game) {
+  set_current(game)
+  next_game.set_kind(game.field.kind)
+  enter_round()
+}
+
+// A page enters every round like this, whether it's new or has been played in part. The glimpse's
+// clock isn't here, since that belongs to a look, and is wound back when this page opens a flower.
+fn enter_round() {
+  @guess = first_guess
+  on_show.put_back()
+  match @current?.outcome() {
+    some(:counted(asked, _, _)) => coloring.show_arms(asked.answer, none)
+    else => coloring.clear()
+  }
+}
+
+// A best score is set at the last result, since the player may leave before the garden. That goes
+// for a result that's taken up too, since a killed browser may have lost the best that it set.
+fn set_current(game: Game) {
+  @current = game
+  if game.phase == :revealed { best.record(game) }
 }
 
 // Each of the player's moves goes through this. A page may not have heard that its game has gone
 // on, and then it catches up in place of moving, and returns false.
 fn make_move(move: fn(edit Game)) -> ignorable Bool {
   if catch_up() { return false }
-  if edit @current is some(playing) { move(edit playing) }
-  if @current is some(playing) { kept.save(playing) }
+  var game = copy @current else return false
+  move(edit game)
+  kept.save(game)
+  set_current(game)
   true
 }
 
@@ -90,19 +99,12 @@ pub fn set_guess(side: Side, arms: Int) {
 pub fn submit_guess() {
   counts = @guess
   if not make_move(playing => playing.estimate(counts)) { return }
-  if @current?.outcome() is some(:counted(marked, _, _)) { coloring.color_in(marked.answer) }
+  if @current?.outcome() is some(:counted(asked, _, _)) { coloring.color_in(asked.answer) }
 }
 
-pub fn choose(choice: Size) {
-  make_move(playing => playing.choose(choice))
-
-  // The player may leave as soon as the last answer is in.
-  if @current is some(playing) { best.record(playing) }
-}
+pub fn choose(choice: Size) { make_move(playing => playing.choose(choice)) }
 
 pub fn advance() {
   if coloring.has_just_ended { return }
-  make_move(playing => playing.advance())
-  on_show.put_back()
-  @guess = first_guess
+  if make_move(playing => playing.advance()) { enter_round() }
 }
