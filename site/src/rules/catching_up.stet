@@ -34,7 +34,8 @@ pub proof fn nobody_is_sent_back(game: Game, other: Game, kept: KeptGame) {
   claim not is_needed(game, kept)
 }
 
-// In the counting round that has this many before it.
+// How many looks the player has taken in round `at + 1`, if that's a counting round: 0, 1 or 2. A
+// look counts from when it begins.
 spec fn looks_taken(game: Game, at: Int) -> Int {
   if 0 <= at < game.outcomes.size {
     if game.outcomes[at] is :counted(_, _, true) { 2 } else { 1 }

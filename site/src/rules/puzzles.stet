@@ -1,5 +1,5 @@
 // The two kinds of question. Only this file can make one, and it can only make a fair one.
-import ./head { Head, degree, golden_angle }
+import ./head { Head, degree }
 import ./packing { squeezed_count, truly_squeezed }
 import ./rings { Ring }
 import ./spirals { Counts }
@@ -63,6 +63,5 @@ pub fn is_fair_decoy(head: Head) -> Bool {
   spec is_near = 136_508 <= head.turn <= 138_508 or 221_492 <= head.turn <= 223_492
   claim result == (is_near and not head.is_golden() and 5 * truly_squeezed(head) >= head.seeds)
 
-  0 < (head.growth_angle() - golden_angle).abs() <= degree
-    and 5 * squeezed_count(head) >= head.seeds
+  0 < head.error() <= degree and 5 * squeezed_count(head) >= head.seeds
 }

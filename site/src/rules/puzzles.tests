@@ -1,3 +1,5 @@
+import ./head { golden_angle }
+
 fn off_by(error: Int) -> Head { Head { turn: golden_angle + error, seeds: 200 } }
 
 test "a ring can only be marked where its spirals are clear" {

@@ -33,6 +33,11 @@ pub proof fn closer_never_scores_less(closer: Seed, farther: Seed, actual: Seed)
   claim estimate_points(closer, actual) >= estimate_points(farther, actual)
 }
 
+// The points for both directions, before any are taken off for a second look.
+pub fn points_won(guess: Counts, answer: Counts) -> Int {
+  estimate_points(guess.left, answer.left) + estimate_points(guess.right, answer.right)
+}
+
 pub fn Outcome.points(self) -> Points {
   claim result == match self {
     :counted(marked, guess, looked_twice) => {
@@ -50,10 +55,8 @@ pub fn Outcome.points(self) -> Points {
 
   match self {
     :counted(marked, guess, looked_twice) => {
-      left = estimate_points(guess.left, marked.answer.left)
-      right = estimate_points(guess.right, marked.answer.right)
       cost = if looked_twice { second_look_cost } else { 0 }
-      max(left + right - cost, 0)
+      max(points_won(guess, marked.answer) - cost, 0)
     }
     :spotted(lineup, choice) => if choice == lineup.answer { round_points } else { 0 }
   }

@@ -6,12 +6,13 @@ import ../drawing/overlays { MarkedRing, Spirals, SqueezedSeeds }
 import ../drawing/seed_shapes
 import ../rules/cuttings { Cutting }
 import ../rules/game { Game }
-import ../rules/head { Angle, Side, degree, degrees, golden_angle, most_seeds }
+import ../rules/head { Angle, Side, degree, golden_angle, most_seeds }
 import ../rules/rings
 import ../specimen
 import ./dial { Dial }
 import ./from_the_field { FromTheField }
 import ./tally { Tally }
+import ./wording { in_degrees }
 
 table Variety | label: Str  | angle: Angle {
   golden      | "Golden"    | golden_angle
@@ -113,7 +114,7 @@ view Dials() {
     high={179}
     on.set={specimen.set_growth_angle(value * degree + fraction)}
   >
-    "Turn between seeds" <strong class="angle">"{degrees(angle).to_fixed(3)}°"</strong>
+    "Turn between seeds" <strong class="angle">{in_degrees(angle)}</strong>
   </Dial>
   <Dial
     label="Thousandths of a degree"

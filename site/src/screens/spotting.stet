@@ -7,10 +7,10 @@ import ../drawing/seed_shapes
 import ../play
 import ../rules/deal { rounds }
 import ../rules/game { Game }
-import ../rules/head { Head, degrees }
+import ../rules/head { Head }
 import ../rules/packing
 import ../rules/puzzles { Lineup }
-import ./wording { letters }
+import ./wording { in_degrees, in_points, letters }
 
 pub view Spotting(playing: Game, lineup: Lineup) {
   var enlarged: Size? = none
@@ -46,7 +46,7 @@ pub view Spotting(playing: Game, lineup: Lineup) {
     }
     if playing.outcome() is some(outcome) {
       <div class="panel onward">
-        <p class="points"><strong>"{outcome.points()} points"</strong></p>
+        <p class="points"><strong>{in_points(outcome.points())}</strong></p>
         <button class="primary" autofocus on.click={play.advance()}>
           if playing.round == rounds { "See your garden" } else { "Next round" }
         </button>
@@ -63,13 +63,11 @@ view Question() {
 }
 
 view Explanation(chosen: Head) {
-  error = degrees(chosen.error())
-
   <h2 role="alert">
     if chosen.is_golden() {
       "That’s the golden one!"
     } else {
-      "That one was {error.to_fixed(2)}° off"
+      "That one was {in_degrees(chosen.error(), places: 2)} off"
     }
   </h2>
   <p>"The red seeds are squeezed against a neighbor. At the golden angle, none ever is."</p>
@@ -124,7 +122,7 @@ view Portrait(head: Head, is_revealed: Bool) {
 
 view Findings(head: Head) {
   <p class="angle">
-    "{degrees(head.growth_angle()).to_fixed(2)}°" if head.is_golden() { " golden" }
+    {in_degrees(head.growth_angle(), places: 2)} if head.is_golden() { " golden" }
   </p>
   <p class="crowding">"{packing.squeezed_count(head)} of {head.seeds} squeezed"</p>
 }

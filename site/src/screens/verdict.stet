@@ -4,12 +4,12 @@ import ../coloring
 import ../on_show
 import ../play
 import ../rules/game { Game }
-import ../rules/head { Angle, Head, Side, degrees, golden_angle }
+import ../rules/head { Head, Side, golden_angle }
 import ../rules/puzzles { MarkedHead }
-import ../rules/score { estimate_points }
+import ../rules/score { estimate_points, points_won }
 import ../rules/spirals { Counts }
 import ./tally { ArmChooser, Tally }
-import ./wording { in_points }
+import ./wording { in_degrees, in_points }
 
 // The guess and its points are for the head that was asked, so they go while another is on show.
 pub view Verdict(
@@ -49,13 +49,13 @@ pub view Verdict(
   } else {
     <ArmChooser focus={coloring.lit.focus} on.choose={on_show.show_arms(marked, value)}/>
     if @is_regrown {
-      <p class="regrown">"Regrown at {exactly(golden_angle)}"</p>
+      <p class="regrown">"Regrown at {in_degrees(golden_angle)}"</p>
       <p class="lesson">"You didn’t count this one. Press again to go back."</p>
     } else {
       <p class="points">
         <strong>{in_points(points)}</strong>
         if looked_twice {
-          ", after {won(guess, marked.answer) - points} off for a second look"
+          ", after {points_won(guess, marked.answer) - points} off for a second look"
         }
       </p>
       <p class="lesson">
@@ -88,15 +88,10 @@ view NextRound() {
   </button>
 }
 
-// The points for both directions, before any are taken off.
-fn won(guess: Counts, answer: Counts) -> Int {
-  estimate_points(guess.left, answer.left) + estimate_points(guess.right, answer.right)
-}
-
 fn headline(guess: Counts, answer: Counts) -> Text {
   if guess == answer { return "Exactly right!" }
   if guess == answer.swapped() { return "Right numbers, wrong way round" }
-  match won(guess, answer) {
+  match points_won(guess, answer) {
     75..=100 => "A sharp eye"
     45..=74 => "In the neighborhood"
     else => "That one fooled you"
@@ -108,25 +103,20 @@ fn lesson(marked: MarkedHead) -> Text {
   if marked.head.is_golden() {
     "This one grew at the golden angle, so its counts are Fibonacci numbers: {terms}…"
   } else {
-    angle = degrees(marked.head.growth_angle()).to_fixed(1)
-    "This oddity grew at {angle}°. Its counts are from another series in which each is the sum of the last two: {terms}…"
+    angle = in_degrees(marked.head.growth_angle(), places: 1)
+    "This oddity grew at {angle}. Its counts are from another series in which each is the sum of the last two: {terms}…"
   }
 }
 
 fn wild_lesson(head: Head, is_near_miss: Bool) -> Text {
-  error = if is_near_miss { ", just {exactly(head.error())} off golden" } else { "" }
-  "This one grew at {exactly(head.growth_angle())}{error}."
+  error = if is_near_miss { ", just {in_degrees(head.error())} off golden" } else { "" }
+  "This one grew at {in_degrees(head.growth_angle())}{error}."
 }
-
-fn exactly(angle: Angle) -> Text { "{degrees(angle).to_fixed(3)}°" }
 
 // The rising series of sums that has both counts in it, and one term more.
 fn series(counts: Counts) -> List<Int> {
-  var terms: List<Int> = [
-    min(counts.left, counts.right),
-    max(counts.left, counts.right),
-    counts.left + counts.right,
-  ]
+  (fewer, more) = counts.pair()
+  var terms: List<Int> = [fewer, more, fewer + more]
   while 0 < terms[1] - terms[0] < terms[0] { terms.insert(0, terms[1] - terms[0]) }
   terms
 }
