@@ -60,18 +60,7 @@ pub view Counting(playing: Game, marked: MarkedHead) {
         :waiting => <Waiting has_samples={has_samples} is_timed={playing.is_timed}/>
         :glimpsing => <Glimpsing is_timed={playing.is_timed}/>
         :answering => <Answering can_look_again={playing.can_look_again()}/>
-        :revealed | :finished => {
-          outcome = playing.outcome() else return
-          if outcome is :counted(_, guess, looked_twice) {
-            <Verdict
-              playing={playing}
-              marked={marked}
-              guess={guess}
-              looked_twice={looked_twice}
-              points={outcome.points()}
-            />
-          }
-        }
+        :revealed | :finished => <Verdict playing={playing}/>
       }
     </div>
   </div>

@@ -3,75 +3,55 @@ import browser
 import ../coloring
 import ../on_show
 import ../play
+import ../rules/deal { Kind }
 import ../rules/game { Game }
-import ../rules/head { Head, Side, golden_angle }
+import ../rules/head { Head, degree, golden_angle }
 import ../rules/puzzles { MarkedHead }
-import ../rules/score { estimate_points, points_won }
+import ../rules/score { Outcome, estimate_points, points_won }
 import ../rules/spirals { Counts }
 import ./tally { ArmChooser, Tally }
 import ./wording { in_degrees, in_points }
 
-// The guess and its points are for the head that was asked, so they go while another is on show.
-pub view Verdict(
-  playing: Game,
-  marked: MarkedHead,
-  guess: Counts,
-  looked_twice: Bool,
-  points: Int,
-) {
-  live is_counting = coloring.is_under_way
-  live is_regrown = on_show.is_regrown
-  live golden = playing.regrown()
+// A verdict is three screens: the counting, the result, and a wild round 6's regrown head. Each
+// gives its own words. They share their markup, since a heading that was drawn anew wouldn't be
+// read out, and a button would lose the focus.
+data Screen { heading: Text, left_note: Text, right_note: Text, ending: Ending? = none }
 
-  <h2 aria-live="polite">
-    if @is_counting {
-      "Counting…"
-    } else if @is_regrown {
-      "Had it been golden"
-    } else {
-      {headline(guess, marked.answer)}
-    }
-  </h2>
+// What's said below the counts, once the arms are colored in.
+data Ending { style: Literal, points: Text? = none, remark: Text, lesson: Text }
+
+pub view Verdict(playing: Game) {
+  live golden = playing.regrown()
+  some(:counted(asked, guess, looked_twice)) = playing.outcome() else return
+  screen = if coloring.is_under_way {
+    counting_screen(guess)
+  } else if on_show.is_regrown {
+    regrown_screen()
+  } else {
+    result_screen(playing.field.kind, asked, guess, looked_twice)
+  }
+
+  <h2 aria-live="polite">{screen.heading}</h2>
   <Tally lit={coloring.lit}>
     view note(side) {
-      if @is_regrown {
-        "on the golden head"
-      } else {
-        "You said {guess.toward(side)}"
-        if not @is_counting {
-          " · +{estimate_points(guess.toward(side), marked.answer.toward(side))}"
-        }
-      }
+      if side == :left { {screen.left_note} } else { {screen.right_note} }
     }
   </Tally>
-  if @is_counting {
-    <button autofocus on.click={on_show.show_arms(marked, none)}>"Skip"</button>
-  } else {
-    <ArmChooser focus={coloring.lit.focus} on.choose={on_show.show_arms(marked, value)}/>
-    if @is_regrown {
-      <p class="regrown">"Regrown at {in_degrees(golden_angle)}"</p>
-      <p class="lesson">"You didn’t count this one. Press again to go back."</p>
-    } else {
-      <p class="points">
-        <strong>{in_points(points)}</strong>
-        if looked_twice {
-          ", after {points_won(guess, marked.answer) - points} off for a second look"
-        }
-      </p>
-      <p class="lesson">
-        if playing.field.kind == :wild {
-          {wild_lesson(marked.head, @golden is not none)}
-        } else {
-          {lesson(marked)}
-        }
-      </p>
-    }
+  if screen.ending is some(ending) {
+    <ArmChooser focus={coloring.lit.focus} on.choose={on_show.show_arms(asked, value)}/>
+    <p class={ending.style}>
+      if ending.points is some(points) { <strong>{points}</strong> }
+      {ending.remark}
+    </p>
+    <p class="lesson">{ending.lesson}</p>
     if @golden is some(golden) {
-      <button aria-pressed={@is_regrown} on.click={on_show.swap(marked, golden)}>
+      <button aria-pressed={on_show.is_regrown} on.click={on_show.swap(asked, golden)}>
         "At the golden angle"
       </button>
     }
     <NextRound/>
+  } else {
+    <button autofocus on.click={on_show.show_arms(asked, none)}>"Skip"</button>
   }
 }
 
@@ -88,6 +68,43 @@ view NextRound() {
   </button>
 }
 
+fn counting_screen(guess: Counts) -> Screen {
+  Screen { heading: "Counting…", left_note: said(guess.left), right_note: said(guess.right) }
+}
+
+fn result_screen(kind: Kind, asked: MarkedHead, guess: Counts, looked_twice: Bool) -> Screen {
+  answer = asked.answer
+  points = Outcome.counted(asked, guess, looked_twice).points()
+  lost = points_won(guess, answer) - points
+  Screen {
+    heading: headline(guess, answer),
+    left_note: "{said(guess.left)} · +{estimate_points(guess.left, answer.left)}",
+    right_note: "{said(guess.right)} · +{estimate_points(guess.right, answer.right)}",
+    ending: Ending {
+      style: "points",
+      points: in_points(points),
+      remark: if looked_twice { ", after {lost} off for a second look" } else { "" },
+      lesson: if kind == :wild { wild_lesson(asked.head) } else { classic_lesson(asked) },
+    },
+  }
+}
+
+// The guess and its points are for the head that was asked, so they go while another is on show.
+fn regrown_screen() -> Screen {
+  Screen {
+    heading: "Had it been golden",
+    left_note: "on the golden head",
+    right_note: "on the golden head",
+    ending: Ending {
+      style: "regrown",
+      remark: "Regrown at {in_degrees(golden_angle)}",
+      lesson: "You didn’t count this one. Press again to go back.",
+    },
+  }
+}
+
+fn said(arms: Int) -> Text { "You said {arms}" }
+
 fn headline(guess: Counts, answer: Counts) -> Text {
   if guess == answer { return "Exactly right!" }
   if guess == answer.swapped() { return "Right numbers, wrong way round" }
@@ -98,7 +115,7 @@ fn headline(guess: Counts, answer: Counts) -> Text {
   }
 }
 
-fn lesson(marked: MarkedHead) -> Text {
+fn classic_lesson(marked: MarkedHead) -> Text {
   terms = series(marked.answer).map(term => "{term}").join(", ")
   if marked.head.is_golden() {
     "This one grew at the golden angle, so its counts are Fibonacci numbers: {terms}…"
@@ -108,7 +125,9 @@ fn lesson(marked: MarkedHead) -> Text {
   }
 }
 
-fn wild_lesson(head: Head, is_near_miss: Bool) -> Text {
+// Only round 6 grows within a degree of the golden angle.
+fn wild_lesson(head: Head) -> Text {
+  is_near_miss = head.error() <= degree
   error = if is_near_miss { ", just {in_degrees(head.error())} off golden" } else { "" }
   "This one grew at {in_degrees(head.growth_angle())}{error}."
 }

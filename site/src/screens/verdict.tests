@@ -6,6 +6,7 @@ import ../player {
 }
 import ../rules/deal { Field }
 import ../rules/dealt { field_7, flower_in, wild_7 }
+import ../rules/head { Side }
 import ../rules/puzzles
 import ../windows { is_head_in_view }
 
@@ -108,7 +109,7 @@ test "the arms are numbered where they cross the ring" {
 test "a mirrored head's lesson gives the angle that it grew at" {
   head = Head { turn: 99_502, seeds: 400 }.mirrored()
   marked = puzzles.mark(head, 150) else panic("the ring is clear")
-  expect lesson(marked).starts_with("This oddity grew at 99.5°.")
+  expect classic_lesson(marked).starts_with("This oddity grew at 99.5°.")
 }
 
 test "an arm fills in just the seeds that its line runs through" {
@@ -188,8 +189,16 @@ test "a classic round 6 can't be regrown" {
 }
 
 test "a near miss's lesson gives its error on either side of golden, mirrored or not" {
-  (turn, words) = each((137_788, "137.788°, just 0.280°"), (222_592, "137.408°, just 0.100°"))
-  expect wild_lesson(Head { turn, seeds: 590 }, true) == "This one grew at {words} off golden."
+  (turn, words) = each(
+    (137_788, "137.788°, just 0.280°"),
+    (222_592, "137.408°, just 0.100°"),
+    (136_508, "136.508°, just 1.000°"),
+  )
+  expect wild_lesson(Head { turn, seeds: 590 }) == "This one grew at {words} off golden."
+}
+
+test "a head that's over a degree from golden isn't called a near miss" {
+  expect wild_lesson(Head { turn: 138_509, seeds: 590 }) == "This one grew at 138.509°."
 }
 
 test "a near miss is regrown in place, without the guess or its points, and then comes back" {
