@@ -5,7 +5,7 @@ import ../on_show
 import ../play
 import ../rules/deal { Kind }
 import ../rules/game { Game }
-import ../rules/head { Head, degree, golden_angle }
+import ../rules/head { Head, Seed, degree, golden_angle }
 import ../rules/puzzles { MarkedHead }
 import ../rules/score { Outcome, estimate_points, points_won }
 import ../rules/spirals { Counts }
@@ -15,7 +15,10 @@ import ./wording { in_degrees, in_points }
 // A verdict is three screens: the counting, the result, and a wild round 6's regrown head. Each
 // gives its own words. They share their markup, since a heading that was drawn anew wouldn't be
 // read out, and a button would lose the focus.
-data Screen { heading: Text, left_note: Text, right_note: Text, ending: Ending? = none }
+data Screen { heading: Text, left: Note, right: Note, ending: Ending? = none }
+
+// What's said under one direction's count.
+data Note { words: Text, gain: Text = "" }
 
 // What's said below the counts, once the arms are colored in.
 data Ending { style: Literal, points: Text? = none, remark: Text, lesson: Text }
@@ -34,7 +37,8 @@ pub view Verdict(playing: Game) {
   <h2 aria-live="polite">{screen.heading}</h2>
   <Tally lit={coloring.lit}>
     view note(side) {
-      if side == :left { {screen.left_note} } else { {screen.right_note} }
+      under = if side == :left { screen.left } else { screen.right }
+      {under.words} {under.gain}
     }
   </Tally>
   if screen.ending is some(ending) {
@@ -69,7 +73,7 @@ view NextRound() {
 }
 
 fn counting_screen(guess: Counts) -> Screen {
-  Screen { heading: "Counting…", left_note: said(guess.left), right_note: said(guess.right) }
+  Screen { heading: "Counting…", left: said(guess.left), right: said(guess.right) }
 }
 
 fn result_screen(kind: Kind, asked: MarkedHead, guess: Counts, looked_twice: Bool) -> Screen {
@@ -78,8 +82,8 @@ fn result_screen(kind: Kind, asked: MarkedHead, guess: Counts, looked_twice: Boo
   lost = points_won(guess, answer) - points
   Screen {
     heading: headline(guess, answer),
-    left_note: "{said(guess.left)} · +{estimate_points(guess.left, answer.left)}",
-    right_note: "{said(guess.right)} · +{estimate_points(guess.right, answer.right)}",
+    left: scored(guess.left, answer.left),
+    right: scored(guess.right, answer.right),
     ending: Ending {
       style: "points",
       points: in_points(points),
@@ -91,10 +95,11 @@ fn result_screen(kind: Kind, asked: MarkedHead, guess: Counts, looked_twice: Boo
 
 // The guess and its points are for the head that was asked, so they go while another is on show.
 fn regrown_screen() -> Screen {
+  note = Note { words: "on the golden head" }
   Screen {
     heading: "Had it been golden",
-    left_note: "on the golden head",
-    right_note: "on the golden head",
+    left: note,
+    right: note,
     ending: Ending {
       style: "regrown",
       remark: "Regrown at {in_degrees(golden_angle)}",
@@ -103,7 +108,11 @@ fn regrown_screen() -> Screen {
   }
 }
 
-fn said(arms: Int) -> Text { "You said {arms}" }
+fn said(guess: Seed) -> Note { Note { words: "You said {guess}" } }
+
+fn scored(guess: Seed, actual: Seed) -> Note {
+  Note { ..said(guess), gain: " · +{estimate_points(guess, actual)}" }
+}
 
 fn headline(guess: Counts, answer: Counts) -> Text {
   if guess == answer { return "Exactly right!" }
