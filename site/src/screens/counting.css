@@ -9,7 +9,9 @@
 progress { width: 100% }
 progress::-webkit-progress-value { transition: inline-size 0.1s linear }
 
-/* The heading stays put from one phase to the next. */
+/* The panel is centered beside the flower, so its heading only stays put from one phase to the next
+   if its height does. 33rem is room for the tallest result. 50.01rem leaves out a window of exactly
+   50rem, whose scene has one column. */
 @media (min-width: 50.01rem) {
   .panel.steady { align-content: start; min-height: 33rem }
 }

@@ -16,6 +16,8 @@
   .wild .pips i { width: 0.45rem; height: 0.45rem }
 }
 
+/* This is just under 360 pixels. A phone of that common width has room for the small pips beside
+   "Wild · Round 10 of 10" and "1000 points", and one of 320 doesn't. */
 @media (max-width: 22.4rem) {
   .wild .pips { display: none }
 }

@@ -6,6 +6,10 @@
 
 .lineup { display: flex; flex-wrap: wrap; justify-content: center; width: 100% }
 
+/* A row of heads is no taller than lets the round fit the window once one is picked. 24.25rem is
+   what the rest takes, with a little to spare: 12 for the header and the heading, about 6 for the
+   words under a head, and 5.5 for Next round and the page's end. A head under 12rem would be hard to
+   judge, so a shorter window scrolls. */
 .suspect {
   width: min(100% / var(--heads), max(12rem, 100dvh - 24.25rem));
   padding: 0.25rem 0.25rem 0.6rem;
@@ -32,7 +36,12 @@
 .close-up { --tallest: 100dvh; display: flex; flex-wrap: wrap; justify-content: center }
 .close-up .panel { flex: 0 0 13rem; gap: 0.5rem; padding: 1rem }
 
-/* It leaves room for its words, beside it or below. In a small window it comes first, and they scroll. */
+/* It's never taller than the window. Within that, it's the widest of these:
+     100vw - 14rem    leaves room beside it for its words, which are 13rem wide
+     100dvh - 13rem   leaves room for them below
+     60vw - 1rem      is a fifth wider than a head in a lineup of two columns
+     16rem            is as wide as a counting flower on a small phone
+   With either of the last two, the flower comes first and its words scroll. */
 .portrait { width: min(var(--tallest), max(100vw - 14rem, 100dvh - 13rem, 60vw - 1rem, 16rem)); max-width: 100% }
 
 @media (min-height: 34rem) {
