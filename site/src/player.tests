@@ -83,7 +83,7 @@ pub fn count_all_flowers(tab: BrowserTab) {
     == field_7_counts.map(((left, right)) => "{left} & {right}")
 }
 
-// Gives a guess that wins nothing in each of so many rounds.
+// Gives the lowest guess in each of so many rounds.
 pub fn count_blindly(tab: BrowserTab, rounds: Size) { count_each(tab, List.filled(rounds, (2, 2))) }
 
 // Picks from round 7 on, and moves on from each pick.
